@@ -1,0 +1,34 @@
+// A quadrant bearing, such as N 45°30'15" E.
+
+pub type Seconds = Decimal(9)
+
+pub const right_angle: Seconds = 324_000
+
+// Seconds of arc, turned from north or south toward east or west.
+pub type Angle = Seconds where 0 <= it <= right_angle
+
+pub table Meridian | letter: Str | sign: Int {
+  north            | "N"         | 1
+  south            | "S"         | -1
+}
+
+pub table Side | letter: Str | sign: Int {
+  east         | "E"         | 1
+  west         | "W"         | -1
+}
+
+pub data Bearing { meridian: Meridian, angle: Angle, side: Side }
+
+pub Bearing is Shown {
+  fn text(self) -> Text {
+    whole = @angle.to_int(:down)
+    fraction = (@angle - Seconds(whole)).text().without_trailing_zeros().trim_prefix("0")
+    degrees = (whole / 3600).zero_pad(2)
+    minutes = (whole / 60 % 60).zero_pad(2)
+    seconds = (whole % 60).zero_pad(2)
+    "{@meridian.letter} {degrees}°{minutes}'{seconds}{fraction}\" {@side.letter}"
+  }
+}
+
+expect "{Bearing { meridian: :north, angle: 163_815, side: :east }}" == `N 45°30'15" E`
+expect "{Bearing { meridian: :south, angle: 3_599.25, side: :west }}" == `S 00°59'59.25" W`

@@ -1,0 +1,123 @@
+// Reads a deed, which has a leg on each line, such as `N 45°30'15" E 120.50`.
+import scan
+import ./bearing { Angle, Bearing, Meridian, Seconds, Side }
+import ./lengths { Distance, Length }
+
+pub data Leg { bearing: Bearing, distance: Distance }
+
+pub table Mistake | message: Str {
+  bad_bearing     | "expected a bearing and a distance, such as N 45 30 15 E 120.50"
+  fraction        | "degrees and minutes have to be whole, so write 45.5 degrees as 45 30"
+  over_sixty      | "minutes and seconds have to be less than 60"
+  over_ninety     | "a bearing can't be more than 90 degrees"
+  bad_seconds     | "seconds have to be a number with at most 9 decimal places"
+  bad_distance    | "the line has to end with a distance above 0 and up to 1000000000, with at most 9 decimal places"
+}
+
+pub data BadLine { number: Int, mistake: Mistake }
+
+const digits_and_point = ascii_set("0123456789.")
+
+// Each part of an angle has its own marks, so that 45°15" can't be read as 15 minutes.
+const degree_marks: List<Text> = ["°", "º", "-"]
+const minute_marks: List<Text> = ["'", "′", "’", "-"]
+const second_marks: List<Text> = ["\"", "\u{2033}", "”", "''"]
+
+pub fn read_legs(text: Str) -> List<Leg> {
+  var legs = List<Leg>()
+  for index, line in text.trim_prefix("\u{feff}").lines() {
+    (before_comment, _) = line.cut('#')
+    if before_comment.is_blank() { continue }
+    legs.push(read_leg(before_comment) catch mistake {
+      fail BadLine { number: index + 1, mistake }
+    })
+  }
+
+  legs
+}
+
+fn read_leg(line: Str) -> Leg {
+  words = line.upper_ascii().replace("\t", " ")
+  (direction, some(number)) = words.trim().cut_last(' ') else fail Mistake.bad_bearing
+  distance = read_distance(number) else fail Mistake.bad_distance
+  Leg { bearing: read_bearing(direction.trim()), distance }
+}
+
+fn read_distance(text: Str) -> Distance? {
+  // Length.read would also accept a sign or an exponent.
+  if not text.bytes.all(byte => digits_and_point.has(byte)) { return none }
+  Distance.of(try Length.read(text))
+}
+
+table due_bearing(text: Str) -> Bearing? {
+  "N" or "NORTH" => Bearing { meridian: :north, angle: 0, side: :east }
+  "S" or "SOUTH" => Bearing { meridian: :south, angle: 0, side: :east }
+  "E" or "EAST"  => Bearing { meridian: :north, angle: bearing.right_angle, side: :east }
+  "W" or "WEST"  => Bearing { meridian: :north, angle: bearing.right_angle, side: :west }
+  else           => none
+}
+
+fn read_bearing(text: Str) -> Bearing {
+  if due_bearing(text) is some(due) { return due }
+
+  var scanner = scan.new(text)
+  meridian: Meridian = if eat_any(edit scanner, ["NORTH", "N"]) {
+    :north
+  } else if eat_any(edit scanner, ["SOUTH", "S"]) {
+    :south
+  } else {
+    fail Mistake.bad_bearing
+  }
+
+  angle = read_angle(edit scanner)
+  side: Side = match scanner.rest {
+    "E" | "EAST" => :east
+    "W" | "WEST" => :west
+    else => fail Mistake.bad_bearing
+  }
+
+  Bearing { meridian, angle, side }
+}
+
+fn read_angle(edit scanner: scan.Scanner) -> Angle {
+  degrees_text = eat_number(edit scanner, degree_marks)
+  minutes_text = eat_number(edit scanner, minute_marks)
+  seconds_text = eat_number(edit scanner, second_marks)
+  if degrees_text.is_empty() { fail Mistake.bad_bearing }
+
+  // Many calculators write 45°30' as 45.30, so there's no safe way to read a fraction here.
+  if degrees_text.has('.') or minutes_text.has('.') { fail Mistake.fraction }
+
+  degrees = degrees_text.to_int() else fail Mistake.over_ninety
+  minutes = if minutes_text.is_empty() {
+    0
+  } else {
+    minutes_text.to_int() else fail Mistake.over_sixty
+  }
+
+  seconds: Seconds = if seconds_text.is_empty() {
+    0
+  } else {
+    Seconds.read(seconds_text) else fail Mistake.bad_seconds
+  }
+
+  if minutes >= 60 or seconds >= 60 { fail Mistake.over_sixty }
+  if degrees > 90 { fail Mistake.over_ninety }
+  Angle.of(Seconds(degrees * 3600 + minutes * 60) + seconds) else fail Mistake.over_ninety
+}
+
+// Consumes a number if there is one, along with its mark and the spaces around them.
+fn eat_number(edit scanner: scan.Scanner, marks: [Text]) -> Text {
+  number: Text = scanner.eat_word(digits_and_point)
+  if not number.is_empty() { _ = eat_any(edit scanner, marks) }
+  _ = scanner.skip_to_token()
+  number
+}
+
+fn eat_any(edit scanner: scan.Scanner, choices: [Text]) -> Bool {
+  for choice in choices {
+    if scanner.eat_token(choice) { return true }
+  }
+
+  false
+}
