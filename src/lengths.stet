@@ -6,3 +6,9 @@ pub type Length = Decimal(9)
 pub const longest: Length = 1_000_000_000
 
 pub type Distance = Length where 0 < it <= longest
+
+// A leg's northing and easting are worked out in much smaller "fine units", of 10^-27, so that
+// rounding errors don't add up to anything, however many legs there are.
+pub const fine_per_billionth: i128 = 1_000_000_000_000_000_000
+
+pub fn to_fine(length: Length) -> i128 { length.units * fine_per_billionth }

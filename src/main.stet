@@ -3,6 +3,7 @@ import cli
 import io
 import system
 import ./deed
+import ./traverse { Traverse }
 
 // Reads a deed with a leg on each line, such as N 45 30 15 E 120.50.
 data Options {
@@ -31,7 +32,8 @@ fn report_error(exit_code: u8, message: Str) -> u8 {
 fn main() -> u8 {
   options = cli.read<Options>("traverse") catch e { return cli.report(e) }
   legs = read_deed(options.file) catch e { return report_error(bad_input, e.message) }
-  io.with_stdout(add => add("Legs  {legs.size}\n")) catch e {
+  measured = Traverse(legs) catch e { return report_error(bad_input, e.message) }
+  io.with_stdout(add => add("Legs  {legs.size}\nPerimeter  {measured.perimeter}\n")) catch e {
     return report_error(output_lost, "the report is incomplete: {e}")
   }
 

@@ -19,7 +19,7 @@ fn input_error(message: Str) -> CommandResult {
 
 test "a deed comes from a file or standard input" with scenarios {
   with_tool(() => {
-    expect run_command("lot") == CommandResult { stdout: "Legs  4\n" }
+    expect run_command("lot") == CommandResult { stdout: "Legs  4\nPerimeter  1000.000000000\n" }
     expect run_command("", input: lot) == run_command("lot")
     expect run_command("-", input: lot) == run_command("lot")
   })
@@ -30,6 +30,7 @@ test "input that can't be read is refused" with scenarios {
     expect run_command("x") == input_error(`"x": no such file or folder`)
     expect run_command("", input: "N 1\n\nN 91 E 1")
       == input_error("line 3: a bearing can't be more than 90 degrees")
+    expect run_command("", input: "") == input_error("a boundary needs at least 3 legs")
     scenarios.write_file("latin", [0x4e, 0xb0])
     expect run_command("latin") == input_error("the deed isn't UTF-8 text")
   })
