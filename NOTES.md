@@ -1,7 +1,7 @@
 # Notes
 
 ## Open questions about the spec
-- **Does a gap that is exactly on a limit meet it?** I decided that it does. Sines and cosines can't be exact, so a gap within 10^-18 of a unit over a limit counts as on it.
+- **Does a gap that is exactly on a limit meet it?** I decided that it does. Sines and cosines can't be exact, so the comparison allows 10^-25 of a unit for each leg.
 - **How close is "touching"?** Corners are kept to a billionth of a unit, and rounding could hide a true touch. So legs touch if they come within two billionths of each other, both north-south and east-west.
 - **Should a refused deed still get corners?** I decided that it shouldn't, since they could be taken for adjusted ones. It gets its misclosure and the reason.
 

@@ -1,0 +1,92 @@
+// Measures a traverse's misclosure, and compares it with the user's limits.
+import big { Integer }
+import ./lengths { Length, fine_per_billionth, to_fine }
+import ./traverse { Traverse }
+
+// Each leg's offset is off by far less than this many fine units, which is 10^-25. Allowing for
+// it lets a gap that is exactly on a limit meet that limit, at any bearing.
+const error_per_leg: i128 = 100
+
+pub type MaxGap = Length where it >= 0, "can't be negative"
+
+pub type Parts = Int where it >= 1
+
+// A share of the perimeter, which surveyors write as 1:10000.
+pub data Share { one_in: Parts }
+
+pub Share is Shown, FromText {
+  misfit = "must be a ratio such as 1:10000"
+
+  fn text(self) -> Text { "1:{@one_in}" }
+
+  fn read(text: Str) -> Share? {
+    digits = try text.strip_prefix("1:")
+    Share { one_in: try Parts.of(try digits.parse_digits(10)) }
+  }
+}
+
+pub data Limits { max_gap: MaxGap, max_share: Share }
+
+// Returns whether the gap, less the allowance for error, is at most `amount / parts` fine units.
+// Both sides are squared, so no square root is rounded.
+pub spec fn gap_is_at_most(traverse: Traverse, amount: Int, parts: Int) -> Bool {
+  bound = amount + traverse.steps.size * error_per_leg * parts
+  square(traverse.gap.north * parts) + square(traverse.gap.east * parts) <= square(bound)
+}
+
+pub spec fn square(n: Int) -> Int { n * n }
+
+pub fn meets_distance(traverse: Traverse, max_gap: MaxGap) -> Bool {
+  claim result == gap_is_at_most(traverse, max_gap.units * fine_per_billionth, 1)
+
+  gap_fits(traverse, max_gap, 1)
+}
+
+pub fn meets_share(traverse: Traverse, max_share: Share) -> Bool {
+  claim result
+    == gap_is_at_most(traverse, traverse.perimeter.units * fine_per_billionth, max_share.one_in)
+
+  gap_fits(traverse, traverse.perimeter, max_share.one_in)
+}
+
+fn gap_fits(traverse: Traverse, length: Length, parts: Parts) -> Bool {
+  claim result == gap_is_at_most(traverse, length.units * fine_per_billionth, parts)
+
+  bound =
+    Integer.from_i128(allowance(traverse)).mul_int(parts).add(Integer.from_i128(to_fine(length)))
+  prove bound.value()
+    == length.units * fine_per_billionth + traverse.steps.size * error_per_leg * parts
+  squared_gap(traverse, parts).compare(squared(bound)) <= 0
+}
+
+fn allowance(traverse: Traverse) -> i128 { traverse.steps.size * error_per_leg }
+
+fn squared_gap(traverse: Traverse, scale: Int) -> Integer {
+  claim result.value() == square(traverse.gap.north * scale) + square(traverse.gap.east * scale)
+
+  north = Integer.from_i128(traverse.gap.north).mul_int(scale)
+  east = Integer.from_i128(traverse.gap.east).mul_int(scale)
+  squared(north).add(squared(east))
+}
+
+fn squared(n: Integer) -> Integer {
+  claim result.value() == square(n.value())
+
+  n.mul(n)
+}
+
+// The misclosure as it's shown. Nothing is decided from these rounded figures.
+pub data Misclosure {
+  length: i128,   // in fine units
+  one_in: i128?,  // the perimeter divided by the length, rounded down, or none if there's no gap
+}
+
+pub fn misclosure(traverse: Traverse) -> Misclosure {
+  root = squared_gap(traverse, 1).magnitude.sqrt().to_integer().to_i128()
+    else panic("the gap is no longer than the perimeter")
+
+  // Taking off the allowance here too keeps the figures on the same side of a limit as the verdict.
+  length = root - allowance(traverse)
+  if length <= 0 { return Misclosure { length: 0, one_in: none } }
+  Misclosure { length, one_in: to_fine(traverse.perimeter) / length }
+}

@@ -1,0 +1,42 @@
+import ./bearing { Angle, Bearing, right_angle }
+import ./deed { Leg }
+import ./helpers { traverse_of }
+
+test "a gap on a limit meets it, and one a hair over doesn't" {
+  lot = traverse_of("N 300.03; E 199.96; S 299.97; W 200.04")
+  expect meets_distance(lot, 0.1) and not meets_distance(lot, 0.099_999_999)
+  expect meets_share(lot, Share { one_in: 10_000 })
+    and not meets_share(lot, Share { one_in: 10_001 })
+}
+
+test "the same holds however the parcel is turned" (angle: Angle) {
+  across = right_angle - angle
+  lot = Traverse([
+    Leg { bearing: Bearing { meridian: :north, angle, side: :east }, distance: 300.03 },
+    Leg { bearing: Bearing { meridian: :south, angle: across, side: :east }, distance: 199.96 },
+    Leg { bearing: Bearing { meridian: :south, angle, side: :west }, distance: 299.97 },
+    Leg { bearing: Bearing { meridian: :north, angle: across, side: :west }, distance: 200.04 },
+  ])
+  expect meets_distance(lot, 0.1) and not meets_distance(lot, 0.099_999_999)
+  expect meets_share(lot, Share { one_in: 10_000 })
+    and not meets_share(lot, Share { one_in: 10_001 })
+  expect misclosure(lot).one_in == 10_000
+}
+
+test "a gap that's over by less than any printed digit is still over" {
+  // The gap is 0.1 + 5e-18.
+  lot = traverse_of("N 300.05; E 200.000000001; S 299.95; W 200")
+  expect not meets_distance(lot, 0.1)
+  expect misclosure(lot).length > to_fine(0.1)
+}
+
+test "a deed that closes exactly meets a limit of 0" {
+  pentagon = traverse_of("N 100; N 72 E 100; S 36 E 100; S 36 W 100; N 72 W 100")
+  expect meets_distance(pentagon, 0) and meets_share(pentagon, Share { one_in: Int.max_value() })
+  expect misclosure(pentagon) == Misclosure { length: 0, one_in: none }
+}
+
+test "a share is written as 1:N" {
+  expect Share.read("1:5000") == Share { one_in: 5000 }
+  expect Share.read(each("5000", "0.0002", "1:0", "1:-5", "2:5", "1:", "1:2.5")) is none
+}
