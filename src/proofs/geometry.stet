@@ -1,0 +1,65 @@
+part of geometry
+
+proof fn apart_everywhere(a: Segment, b: Segment, spots: Spots) {
+  require is_north_or_east_of(a, b)
+    or is_north_or_east_of(b, a)
+    or is_to_one_side(a, b)
+    or is_to_one_side(b, a)
+  claim not are_within(a, b, spots, clearance)
+
+  swapped = Spots { first: spots.second, second: spots.first, whole: spots.whole }
+  prove are_within(a, b, spots, clearance) == are_within(b, a, swapped, clearance)
+  if is_north_or_east_of(a, b) { clear_of_box(a, b, spots) }
+  if is_north_or_east_of(b, a) { clear_of_box(b, a, swapped) }
+  if is_to_one_side(a, b) { clear_of_line(a, b, spots) }
+  if is_to_one_side(b, a) { clear_of_line(b, a, swapped) }
+}
+
+proof fn between_ends(from: Int, to: Int, part: Int, whole: Int) {
+  require 0 <= part <= whole
+  claim min(from, to) * whole <= along(from, to, part, whole) <= max(from, to) * whole
+}
+
+proof fn clear_of_box(a: Segment, b: Segment, spots: Spots) {
+  require is_north_or_east_of(a, b)
+  claim not are_within(a, b, spots, clearance)
+
+  if are_within(a, b, spots, clearance) {
+    between_ends(a.from.north, a.to.north, spots.first, spots.whole)
+    between_ends(a.from.east, a.to.east, spots.first, spots.whole)
+    between_ends(b.from.north, b.to.north, spots.second, spots.whole)
+    between_ends(b.from.east, b.to.east, spots.second, spots.whole)
+  }
+}
+
+proof fn product_is_bounded(factor: Int, amount: Int, reach: Int) {
+  require -reach <= amount <= reach
+  claim -max(factor, -factor) * reach <= factor * amount <= max(factor, -factor) * reach
+}
+
+// A point's `turn` changes evenly along b, and is 0 all along a. So at b's spot it's beyond the
+// margin, though that spot is too near a's for it to be.
+proof fn clear_of_line(a: Segment, b: Segment, spots: Spots) {
+  require is_to_one_side(a, b)
+  claim not are_within(a, b, spots, clearance)
+
+  if are_within(a, b, spots, clearance) {
+    north = along(b.from.north, b.to.north, spots.second, spots.whole)
+      - along(a.from.north, a.to.north, spots.first, spots.whole)
+    east = along(b.from.east, b.to.east, spots.second, spots.whole)
+      - along(a.from.east, a.to.east, spots.first, spots.whole)
+    rise = a.to.north - a.from.north
+    run = a.to.east - a.from.east
+    start = turn(a, b.from)
+    end = turn(a, b.to)
+    margin = (max(rise, -rise) + max(run, -run)) * clearance
+    prove along(start, end, spots.second, spots.whole) == run * north - rise * east
+    product_is_bounded(run, north, clearance * spots.whole)
+    product_is_bounded(rise, east, clearance * spots.whole)
+    prove -margin * spots.whole
+      <= along(start, end, spots.second, spots.whole)
+      <= margin * spots.whole
+    between_ends(start, end, spots.second, spots.whole)
+    prove min(start, end) > margin or max(start, end) < -margin
+  }
+}
