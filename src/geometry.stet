@@ -55,6 +55,29 @@ pub fn are_apart(a: Segment, b: Segment) -> Bool {
     or is_to_one_side(b, a)
 }
 
+// For a segment and the one that follows it, returns whether they share any point but their corner.
+pub spec fn overlap(a: Segment, next: Segment) -> Bool {
+  any spots: Spots {
+    are_within(a, next, spots, 0) and not (spots.first == spots.whole and spots.second == 0)
+  }
+}
+
+// If one doubles back along the other, the far end of the shorter lies on the longer.
+pub fn share_only_corner(a: Segment, next: Segment) -> Bool {
+  require a.to == next.from
+  claim if result { not overlap(a, next) } by {
+    prove every spots: Spots {
+      if are_within(a, next, spots, 0) { spots.first == spots.whole and spots.second == 0 }
+    } by {
+      far_end_meets(a, next, spots)
+    }
+  }
+
+  are_apart(dot(a.from), next) and are_apart(a, dot(next.to))
+}
+
+fn dot(point: Point) -> Segment { Segment { from: point, to: point } }
+
 fn is_north_or_east_of(a: Segment, b: Segment) -> Bool {
   min(a.from.north, a.to.north) - max(b.from.north, b.to.north) > clearance
     or min(a.from.east, a.to.east) - max(b.from.east, b.to.east) > clearance
@@ -71,7 +94,7 @@ fn is_to_one_side(line: Segment, other: Segment) -> Bool {
 
 // Returns twice the area of the triangle that `point` makes with `line`. It's negative if the
 // point is on the line's right.
-pub fn turn(line: Segment, point: Point) -> i128 {
+fn turn(line: Segment, point: Point) -> i128 {
   i128(line.to.east - line.from.east) * (point.north - line.from.north)
     - i128(line.to.north - line.from.north) * (point.east - line.from.east)
 }

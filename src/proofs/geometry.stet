@@ -63,3 +63,27 @@ proof fn clear_of_line(a: Segment, b: Segment, spots: Spots) {
     prove min(start, end) > margin or max(start, end) < -margin
   }
 }
+
+proof fn far_end_meets(a: Segment, next: Segment, spots: Spots) {
+  require a.to == next.from, are_within(a, next, spots, 0)
+  claim (spots.first == spots.whole and spots.second == 0)
+    or meet(dot(a.from), next)
+    or meet(a, dot(next.to))
+
+  back = spots.whole - spots.first
+  if back >= spots.second and back > 0 {
+    prove are_within(
+      dot(a.from),
+      next,
+      Spots { first: 0, second: spots.second, whole: back },
+      clearance,
+    )
+  } else if spots.second > 0 {
+    prove are_within(
+      a,
+      dot(next.to),
+      Spots { first: spots.second - back, second: 0, whole: spots.second },
+      clearance,
+    )
+  }
+}

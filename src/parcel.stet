@@ -1,0 +1,81 @@
+// A parcel is a boundary that closes, and never crosses or touches itself.
+import ./geometry { Point, Segment }
+
+// Leg `index` runs from `corners[index]` to the corner after it.
+pub type Parcel { pub readonly corners: List<Point> }
+  claim @corners.size >= 4 and @corners[0] == @corners[@corners.size - 1]
+  claim every index in 0..@corners.size - 1 { not offends(@corners, index) }
+
+// A leg that meets another where it shouldn't. Both are indexes.
+pub data Contact { leg: Size, other: Size, are_neighbors: Bool }
+
+// There's one contact for each offending leg, in order, since the pairs could run to millions.
+pub data NotSimple { contacts: List<Contact> }
+
+// Returns whether a leg shares a point with any other, apart from the corners at its two ends.
+pub spec fn offends(corners: [Point], index: Int) -> Bool {
+  0 <= index < corners.size - 1
+    and any other in 0..corners.size - 1 { other != index and clash(corners, index, other) }
+}
+
+pub spec fn clash(corners: [Point], i: Int, j: Int) -> Bool {
+  last = corners.size - 2
+  if not (0 <= i <= last and 0 <= j <= last) { return false }
+  a = Segment { from: corners[i], to: corners[i + 1] }
+  b = Segment { from: corners[j], to: corners[j + 1] }
+  if j == i + 1 or (i == last and j == 0) { return geometry.overlap(a, b) }
+  if i == j + 1 or (j == last and i == 0) { return geometry.overlap(b, a) }
+  geometry.meet(a, b)
+}
+
+pub fn Parcel.new(corners: [Point]) -> Parcel {
+  require corners.size >= 4, corners[0] == corners[corners.size - 1]
+  claim if succeeds { result.corners == corners }
+
+  contacts = find_contacts(corners)
+  if not contacts.is_empty() { fail NotSimple { contacts } }
+  Parcel { corners }
+}
+
+fn find_contacts(corners: [Point]) -> List<Contact> {
+  require corners.size >= 4, corners[0] == corners[corners.size - 1]
+  claim every index in 0..corners.size - 1 {
+    if offends(corners, index) { result.any(contact => contact.leg == index) }
+  }
+
+  var contacts = List<Contact>()
+  for index in 0..corners.size - 1 {
+    if first_contact(corners, index) is some(contact) { contacts.push(contact) }
+  }
+
+  contacts
+}
+
+fn first_contact(corners: [Point], index: Size) -> Contact? {
+  require corners.size >= 4, corners[0] == corners[corners.size - 1], index < corners.size - 1
+  claim if result is some(contact) { contact.leg == index } else { not offends(corners, index) }
+
+  count = corners.size - 1
+  before = if index == 0 { count - 1 } else { index - 1 }
+  after = if index == count - 1 { 0 } else { index + 1 }
+  leg = Segment { from: corners[index], to: corners[index + 1] }
+  for other in 0..count {
+    invariant every done in 0..other { done == index or not clash(corners, index, done) }
+
+    if other == index { continue }
+    other_leg = Segment { from: corners[other], to: corners[other + 1] }
+    is_clear = if other == after {
+      geometry.share_only_corner(leg, other_leg)
+    } else if other == before {
+      geometry.share_only_corner(other_leg, leg)
+    } else {
+      geometry.are_apart(leg, other_leg)
+    }
+
+    if not is_clear {
+      return Contact { leg: index, other, are_neighbors: other == before or other == after }
+    }
+  }
+
+  none
+}

@@ -1,0 +1,66 @@
+import ./helpers { point }
+import ./lengths
+
+fn ring(corners: [(Int, Int)]) -> List<Point> {
+  points = corners.map(((north, east)) => point(lengths.Length(north), lengths.Length(east)))
+  points + [points[0]]
+}
+
+fn offenders(corners: [(Int, Int)]) -> List<Int> {
+  find_contacts(ring(corners)).map(contact => contact.leg + 1)
+}
+
+test "a concave boundary with a straight run of legs is simple" {
+  corners = ring([(0, 0), (2, 0), (4, 0), (4, 4), (2, 1), (0, 4)])
+  expect Parcel(corners).corners == corners
+}
+
+test "a bow tie names the two legs that cross" {
+  expect Parcel(ring([(0, 0), (4, 4), (0, 4), (4, 0)])) fails NotSimple {
+    contacts: [
+      Contact { leg: 0, other: 2, are_neighbors: false },
+      Contact { leg: 2, other: 0, are_neighbors: false },
+    ],
+  }
+}
+
+test "a corner on another leg, or on another corner, is a touch" {
+  expect offenders([(0, 0), (4, 0), (4, 4), (2, 0), (0, 4)]) == [1, 3, 4]
+  expect offenders([(0, 0), (2, 2), (4, 0), (4, 4), (2, 2), (0, 4)]) == [1, 2, 4, 5]
+}
+
+test "a flat boundary, or one that has shrunk to a point, isn't simple" {
+  expect offenders([(0, 0), (1, 1), (2, 2)]) == [1, 2, 3]
+  expect offenders([(0, 0), (0, 0), (0, 0)]) == [1, 2, 3]
+}
+
+// The model marks points along each leg. On a grid of 3 by 3, two legs can only cross at a
+// multiple of 1/840 of their lengths.
+fn points_along(from: (Int, Int), to: (Int, Int)) -> List<(Int, Int)> {
+  List.filled_by(841, at => (from.0 * (840 - at) + to.0 * at, from.1 * (840 - at) + to.1 * at))
+}
+
+fn model_offenders(corners: [(Int, Int)]) -> List<Int> {
+  // Each leg's last point is left to the next leg, so no point of a simple boundary comes twice.
+  legs =
+    List.filled_by(corners.size, at => points_along(corners[at], corners[(at + 1) % corners.size]))
+  var visits = Map<(Int, Int), Int>()
+  for leg in legs {
+    for spot in leg[..840] { visits.increment(spot) }
+  }
+
+  var numbers = List<Int>()
+  for index, leg in legs {
+    if leg.any(spot => visits.get(spot) != 1) { numbers.push(index + 1) }
+  }
+
+  numbers
+}
+
+type Small = Int where 0 <= it <= 2
+type Corners = List<(Small, Small)> where 3 <= it.size <= 7
+
+test "the offending legs agree with a model" (drawn: Corners) {
+  corners = drawn.map(((north, east)) => (Int(north), Int(east)))
+  expect offenders(corners) == model_offenders(corners)
+}
