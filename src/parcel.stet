@@ -1,4 +1,5 @@
 // A parcel is a boundary that closes, and never crosses or touches itself.
+import big { Integer }
 import ./geometry { Point, Segment }
 
 // Leg `index` runs from `corners[index]` to the corner after it.
@@ -28,20 +29,48 @@ pub spec fn clash(corners: [Point], i: Int, j: Int) -> Bool {
   geometry.meet(a, b)
 }
 
+pub spec fn names_offenders(contacts: [Contact], corners: [Point]) -> Bool {
+  every index in 0..corners.size - 1 {
+    if offends(corners, index) { contacts.any(contact => contact.leg == index) }
+  }
+}
+
 pub fn Parcel.new(corners: [Point]) -> Parcel {
   require corners.size >= 4, corners[0] == corners[corners.size - 1]
   claim if succeeds { result.corners == corners }
+  claim if fails NotSimple { contacts: named } { names_offenders(named, corners) }
 
   contacts = find_contacts(corners)
   if not contacts.is_empty() { fail NotSimple { contacts } }
   Parcel { corners }
 }
 
+// The shoelace formula, over the first `count` legs.
+pub spec fn shoelace(corners: [Point], count: Int) -> Int {
+  if not (0 < count < corners.size) { return 0 }
+  (from, to) = (corners[count - 1], corners[count])
+  shoelace(corners, count - 1) + from.east * to.north - to.east * from.north
+}
+
+// Returns twice the area, exactly, in square billionths.
+pub fn Parcel.double_area(self) -> Integer {
+  claim result.value()
+    == max(shoelace(@corners, @corners.size - 1), -shoelace(@corners, @corners.size - 1))
+
+  var total = Integer.from_int(0)
+  for at in 0..@corners.size - 1 {
+    invariant total.value() == shoelace(@corners, at)
+
+    (from, to) = (@corners[at], @corners[at + 1])
+    total = total.add(Integer.from_i128(i128(from.east) * to.north - i128(to.east) * from.north))
+  }
+
+  total.abs()
+}
+
 fn find_contacts(corners: [Point]) -> List<Contact> {
   require corners.size >= 4, corners[0] == corners[corners.size - 1]
-  claim every index in 0..corners.size - 1 {
-    if offends(corners, index) { result.any(contact => contact.leg == index) }
-  }
+  claim names_offenders(result, corners)
 
   var contacts = List<Contact>()
   for index in 0..corners.size - 1 {

@@ -15,6 +15,19 @@ test "a concave boundary with a straight run of legs is simple" {
   expect Parcel(corners).corners == corners
 }
 
+type Shift = Int where -1_000_000_000 <= it <= 1_000_000_000
+
+test "an L has the same area wherever it is, and whichever way it runs" (
+  north: Shift,
+  east: Shift,
+) {
+  shape =
+    [(0, 0), (30, 0), (30, 10), (10, 10), (10, 40), (0, 40)].map(((n, e)) => (n + north, e + east))
+  expected = Integer.from_int(2 * 600).mul_int(1_000_000_000).mul_int(1_000_000_000)
+  expect Parcel(ring(shape)).double_area() == expected
+  expect Parcel(ring(shape.reversed())).double_area() == expected
+}
+
 test "a bow tie names the two legs that cross" {
   expect Parcel(ring([(0, 0), (4, 4), (0, 4), (4, 0)])) fails NotSimple {
     contacts: [

@@ -1,0 +1,26 @@
+// Decides what becomes of a traverse.
+import ./closure { Limits }
+import ./compass { Start }
+import ./parcel { Contact, Parcel }
+import ./traverse { Traverse }
+
+pub type Outcome = over_limits | not_simple(List<Contact>) | adjusted(Parcel)
+
+pub fn adjust(traverse: Traverse, limits: Limits, start: Start) -> Outcome {
+  claim (result is :over_limits)
+    == not (closure.meets_distance(traverse, limits.max_gap)
+      and closure.meets_share(traverse, limits.max_share))
+  claim if result is :adjusted(found) { found.corners == compass.adjusted_corners(traverse, start) }
+  claim if result is :not_simple(contacts) {
+    parcel.names_offenders(contacts, compass.adjusted_corners(traverse, start))
+  }
+
+  if not closure.meets_distance(traverse, limits.max_gap) { return :over_limits }
+  if not closure.meets_share(traverse, limits.max_share) { return :over_limits }
+
+  found = Parcel(compass.adjusted_corners(traverse, start)) catch e {
+    return :not_simple(e.contacts)
+  }
+
+  :adjusted(found)
+}

@@ -1,0 +1,60 @@
+import ./bearing { Angle, Bearing, right_angle }
+import ./closure { MaxGap, Parts, Share }
+import ./deed { Leg }
+import ./helpers { traverse_of }
+import ./lengths
+
+fn adjust_within(traverse: Traverse, max_gap: MaxGap, one_in: Parts) -> Outcome {
+  adjust(traverse, Limits { max_gap, max_share: Share { one_in } }, Start { north: 0, east: 0 })
+}
+
+fn offenders(outcome: Outcome) -> List<Int> {
+  :not_simple(contacts) = outcome else return []
+  contacts.map(contact => contact.leg + 1)
+}
+
+test "the gap has to meet both limits" {
+  lot = traverse_of("N 300.03; E 199.96; S 299.97; W 200.04")
+  expect adjust_within(lot, 0.1, 10_000) is :adjusted(_)
+  expect adjust_within(lot, 0.09, 10_000) is :over_limits
+  expect adjust_within(lot, 0.1, 10_001) is :over_limits
+}
+
+test "it's the adjusted boundary that has to be simple" {
+  // As measured, the last leg overshoots across the first.
+  expect adjust_within(traverse_of("N 45 E 141.42; S 99.98; W 100.05"), 1, 100) is :adjusted(_)
+
+  // As measured, a notch stops 0.01 short of the first leg. The correction carries it across.
+  notched = traverse_of("N 100; E 50; S 40; W 49.99; S 20; E 49.99; S 40; W 49.5")
+  expect offenders(adjust_within(notched, 1, 100)) == [1, 4, 6]
+}
+
+test "legs that all run one way shrink to a point, and get no area" {
+  expect offenders(adjust_within(traverse_of("N 1; N 2; N 3"), 6, 1)) == [1, 2, 3]
+}
+
+// Builds a traverse of right angles, turned by `angle`. Each leg is some quarter turns from that.
+fn turned(angle: Angle, legs: [(Int, lengths.Distance)]) -> Traverse {
+  bearings = [
+    Bearing { meridian: :north, angle, side: :east },
+    Bearing { meridian: :south, angle: right_angle - angle, side: :east },
+    Bearing { meridian: :south, angle, side: :west },
+    Bearing { meridian: :north, angle: right_angle - angle, side: :west },
+  ]
+  Traverse(legs.map(((quarters, distance)) => Leg { bearing: bearings[quarters], distance }))
+}
+
+fn notched(angle: Angle, depth: lengths.Distance) -> Traverse {
+  turned(angle, [(0, 100), (1, 50), (2, 40), (3, depth), (2, 20), (1, depth), (2, 40), (3, 50)])
+}
+
+test "rounding never hides a touch, at any bearing" (angle: Angle) {
+  expect offenders(adjust_within(notched(angle, 50), 0, 1)) == [1, 4, 5, 6]
+
+  spike = turned(angle, [(0, 130), (2, 30), (1, 50), (2, 100), (3, 50)])
+  expect offenders(adjust_within(spike, 0, 1)) == [1, 2, 3]
+}
+
+test "a miss by five billionths isn't a touch, at any bearing" (angle: Angle) {
+  expect adjust_within(notched(angle, 49.999_999_995), 0, 1) is :adjusted(_)
+}
