@@ -2,15 +2,33 @@
 import cli
 import io
 import system
+import ./adjustment { Outcome }
+import ./closure
+import ./compass
 import ./deed
+import ./report
 import ./traverse { Traverse }
 
-// Reads a deed with a leg on each line, such as N 45 30 15 E 120.50.
+// Adjusts a deed by the compass rule, and prints its corners and area.
+// The deed has a leg on each line, such as N 45 30 15 E 120.50.
 data Options {
-  file: cli.FileOrDash?,  // the deed, which is otherwise read from standard input
+  file: cli.FileOrDash?,               // the deed, which is otherwise read from standard input
+  max_gap: closure.MaxGap,             // the largest gap to adjust, as a distance
+  max_share: closure.Share,            // the largest gap to adjust, as a share of the perimeter
+  north: compass.StartCoordinate = 0,  // the starting point's northing
+  east: compass.StartCoordinate = 0,   // the starting point's easting
+  unit: report.Unit = :ft,             // the unit of every distance
 }
 
-Options is cli.Cli { file as "FILE" }
+Options is cli.Cli {
+  file as "FILE", max_gap as "--max-gap DISTANCE", max_share as "--max-share 1:N", unit as "--unit"
+}
+
+table exit_code_for(outcome: Outcome) -> u8 {
+  :adjusted(_)   => 0
+  :over_limits   => 1
+  :not_simple(_) => 3
+}
 
 const bad_input: u8 = 2
 const output_lost: u8 = 4
@@ -33,9 +51,13 @@ fn main() -> u8 {
   options = cli.read<Options>("traverse") catch e { return cli.report(e) }
   legs = read_deed(options.file) catch e { return report_error(bad_input, e.message) }
   measured = Traverse(legs) catch e { return report_error(bad_input, e.message) }
-  io.with_stdout(add => add("Legs  {legs.size}\nPerimeter  {measured.perimeter}\n")) catch e {
+
+  limits = closure.Limits { max_gap: options.max_gap, max_share: options.max_share }
+  start = compass.Start { north: options.north, east: options.east }
+  outcome = adjustment.adjust(measured, limits, start)
+  io.with_stdout(add => add(report.write(legs, measured, limits, outcome, options.unit))) catch e {
     return report_error(output_lost, "the report is incomplete: {e}")
   }
 
-  0
+  exit_code_for(outcome)
 }

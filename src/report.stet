@@ -1,0 +1,131 @@
+// Words the result. This is the only place where figures are rounded for display.
+import big { Integer }
+import unicode
+import ./adjustment { Outcome }
+import ./closure { Limits }
+import ./deed { Leg }
+import ./geometry { Point }
+import ./lengths { Length, fine_per_billionth, to_fine }
+import ./parcel { Contact, Parcel }
+import ./traverse { Traverse }
+
+// `land_size` is how many square units make one `land_unit`.
+pub table Unit | land_unit: Str | land_size: Int {
+  ft           | "acres"        | 43_560
+  m            | "ha"           | 10_000
+}
+
+pub fn write(
+  legs: [Leg],
+  traverse: Traverse,
+  limits: Limits,
+  outcome: Outcome,
+  unit: Unit,
+) -> Text {
+  claim if outcome is not :adjusted(_) { area never called }
+
+  verdict = match outcome {
+    :over_limits => over_limits(traverse, limits, unit)
+    :not_simple(contacts) => not_simple(legs, contacts, unit)
+    :adjusted(found) =>
+      "Adjusted by the compass rule.\n\n{corners(legs, found)}\n{area(found, unit)}"
+  }
+
+  "{summary(traverse, limits, unit)}\n{verdict}"
+}
+
+fn summary(traverse: Traverse, limits: Limits, unit: Unit) -> Text {
+  misclosure = closure.misclosure(traverse)
+  direction = "north {fine_text(traverse.gap.north)}, east {fine_text(traverse.gap.east)}"
+  precision = if misclosure.one_in is some(parts) { "1:{parts}" } else { "closes exactly" }
+  unicode.format_table(
+    [
+      ["Legs", "{traverse.steps.size}"],
+      ["Perimeter", "{length_text(traverse.perimeter)} {unit.name}"],
+      ["Misclosure", "{fine_text(misclosure.length)} {unit.name} ({direction})"],
+      ["Precision", precision],
+      ["Limits", "{exact_text(limits.max_gap)} {unit.name} and {limits.max_share}"],
+    ],
+    [],
+  )
+}
+
+fn over_limits(traverse: Traverse, limits: Limits, unit: Unit) -> Text {
+  misclosure = closure.misclosure(traverse)
+  var text = "Not adjusted: the misclosure is too large, so there are no corners or area.\n"
+  if not closure.meets_distance(traverse, limits.max_gap) {
+    // This is rounded up, so that a gap that's only just over doesn't look the same as the limit.
+    gap = Length.units(Int(misclosure.length.div_round(fine_per_billionth, :up) else never))
+    text.add(
+      "  The gap of {exact_text(gap)} {unit.name} is over the limit of {exact_text(limits.max_gap)} {unit.name}.\n"
+    )
+  }
+
+  if not closure.meets_share(traverse, limits.max_share) {
+    text.add("  The gap is more than {limits.max_share} of the perimeter.\n")
+  }
+
+  text
+}
+
+fn not_simple(legs: [Leg], contacts: [Contact], unit: Unit) -> Text {
+  var text = "Adjustment rejected: the boundary would cross or touch itself, so there are no corners or area.\n"
+  for contact in contacts {
+    leg = legs[contact.leg]
+    description = "{leg.bearing} {exact_text(leg.distance)} {unit.name}"
+    verb = if contact.are_neighbors { "overlaps" } else { "crosses or touches" }
+    text.add("  Leg {contact.leg + 1} ({description}) {verb} leg {contact.other + 1}.\n")
+  }
+
+  text
+}
+
+// Lists each leg as the deed gives it, with the adjusted corner where it ends.
+fn corners(legs: [Leg], found: Parcel) -> Text {
+  var rows: List<List<Text>> = [
+    ["Leg", "Deed bearing", "Deed distance", "Corner north", "Corner east"],
+  ]
+  rows.push(["Start", "", ""] + point_cells(found.corners[0]))
+  for index, leg in legs {
+    rows.push(
+      ["{index + 1}", "{leg.bearing}", length_text(leg.distance)]
+        + point_cells(found.corners[index + 1])
+    )
+  }
+
+  unicode.format_table(rows, [:left, :left, :right, :right, :right])
+}
+
+fn point_cells(point: Point) -> List<Text> {
+  [length_text(Length.units(point.north)), length_text(Length.units(point.east))]
+}
+
+fn area(found: Parcel, unit: Unit) -> Text {
+  double_area = found.double_area()
+  one: Length = 1
+  two_square_units = Integer.from_int(2 * one.units * one.units)
+  square_units = rounded_text(double_area, two_square_units)
+  land_units = rounded_text(double_area, two_square_units.mul_int(unit.land_size))
+  "Area  {square_units} sq {unit.name} ({land_units} {unit.land_unit})\n"
+}
+
+fn exact_text(length: Length) -> Text { length.text().without_trailing_zeros() }
+
+fn length_text(length: Length) -> Text { fine_text(to_fine(length)) }
+
+fn fine_text(fine: i128) -> Text {
+  rounded_text(Integer.from_i128(fine), Integer.from_i128(to_fine(1)))
+}
+
+// Writes a quotient to four decimal places.
+fn rounded_text(numerator: Integer, denominator: Integer) -> Text {
+  rounded =
+    numerator.mul_int(10_000).div_rounded(denominator, :half_up) else panic("a unit isn't 0")
+  digits = rounded.abs().decimal().pad_start(5, '0')
+  sign = if rounded.negative { "-" } else { "" }
+  "{sign}{digits[..digits.size - 4]}.{digits[digits.size - 4..]}"
+}
+
+expect length_text(-12.345_65) == "-12.3457"
+expect length_text(0.999_95) == "1.0000"
+expect length_text(-0.000_04) == "0.0000"
