@@ -1,0 +1,23 @@
+#!/bin/sh
+# Runs the built program, $PROGRAM, on the longest perimeter and on deeds of 10,000 legs.
+set -eu
+
+# The largest square, from the farthest start.
+printf 'N 45 E 250000000\nS 45 E 250000000\nS 45 W 250000000\nN 45 W 250000000\n' > square
+"$PROGRAM" square --max-gap 0 --max-share 1:1 --north 1000000000 --east 1000000000 > out
+grep -q '^1 .* 1176776695.2966  1176776695.2966$' out
+
+# A comb of 2,500 long, slanting teeth.
+awk 'BEGIN {
+  for (i = 0; i < 2500; i++) print "N 30 E 1000\nS 60 E 1\nS 30 W 1000\nS 60 E 1"
+  print "S 30 W 1\nN 60 W 5000\nN 30 E 1"
+}' > comb
+"$PROGRAM" comb --max-gap 0 --max-share 1:1 > out
+grep -q '^Area  2505000.0000 sq ft' out
+
+# One square, walked 2,500 times. Every leg offends, and each is named once.
+awk 'BEGIN { for (i = 0; i < 2500; i++) print "N 10\nE 10\nS 10\nW 10" }' > laps
+code=0
+"$PROGRAM" laps --max-gap 0 --max-share 1:1 > out || code=$?
+[ "$code" = 3 ]
+[ "$(grep -c '^  Leg ' out)" = 10000 ]
