@@ -11,4 +11,16 @@
 3. Each leg takes a share of the correction in proportion to its length.
 4. I never get an area for a boundary that crosses or touches itself, and I'm told every leg that does.
 5. A deed that meets my limits and has a simple boundary is never refused, and its area is the area inside its adjusted corners.
-6. A line that I mistyped is refused by its number, and never skipped or guessed at.
+6. A line that can't be read as a leg is refused by its number, and never skipped or guessed at.
+
+## Other rules that a user would notice
+- Figures are printed to four decimal places, with halves rounded away from zero. Everything is decided, and the area is measured, before that rounding. So legs that pass within 0.0001 of each other can look as if they touch in the printed corners.
+- Corners are kept to a billionth, so the area can be off by up to a billionth times the perimeter.
+- The precision 1:N is rounded down. A gap that's over the distance limit is repeated to nine places, rounded up, so that it doesn't look as if it met the limit.
+- The misclosure's north and east parts run from the starting point to where the last leg ends.
+- Legs are numbered from 1, without counting comments or blank lines. Each offending leg is named once, with the first leg that it meets.
+- Neighboring legs may run straight on, but may not double back along each other. A leg that the adjustment shrinks to nothing is an offending leg.
+- Decimal degrees are refused, since many calculators write 45°30' as 45.30.
+- A distance has to be above 0, with no sign, exponent, comma or unit.
+- `--unit` converts nothing. It sets the labels, and whether the area is also given in acres or hectares.
+- Reports go to standard output, even for a refused deed. Input errors go to standard error, and only the first bad line is named.

@@ -1,3 +1,77 @@
 # traverse
 
-Turns a deed's bearings and distances into parcel corners and area. SPEC.md describes it.
+Turns a deed's bearings and distances into parcel corners and area. It reports the misclosure, and
+adjusts it by the compass rule only if the gap meets both of your limits and the adjusted boundary
+never crosses or touches itself.
+
+## Running it
+`stet build` writes the program to tmp/main.
+
+```sh
+cat > tmp/lot.txt <<'END'
+# Lot 7
+N 12°30'00" E  310.25   # to an iron pin
+S 78 15 30 E   205.10
+S 10-05 W      297.75
+N 81 35 W      218.15
+END
+tmp/main tmp/lot.txt --max-gap 0.25 --max-share 1:5000 --north 5000 --east 2000
+```
+```text
+Legs        4
+Perimeter   1031.2500 ft
+Misclosure  0.0681 ft (north -0.0621, east 0.0280)
+Precision   1:15136
+Limits      0.25 ft and 1:5000
+
+Adjusted by the compass rule.
+
+Leg    Deed bearing   Deed distance  Corner north  Corner east
+Start                                   5000.0000    2000.0000
+1      N 12°30'00" E       310.2500     5302.9145    2067.1420
+2      S 78°15'30" E       205.1000     5261.1891    2267.9447
+3      S 10°05'00" W       297.7500     4968.0561    2215.8064
+4      N 81°35'00" W       218.1500     5000.0000    2000.0000
+
+Area  64276.5396 sq ft (1.4756 acres)
+```
+
+Both limits are required. The start is at 0, 0 unless you give `--north` and `--east`. Distances
+are in feet, or in meters with `--unit m`. With no file, the deed is read from standard input.
+
+| Exit code | Meaning |
+|-|-|
+| 0 | Adjusted. The corners and the area are printed. |
+| 1 | The gap is over a limit. |
+| 2 | The deed or an option can't be read. |
+| 3 | The adjusted boundary would cross or touch itself. The offending legs are named. |
+| 4 | The report couldn't be written. |
+
+## Writing a deed
+Each line has a bearing, a space and a distance, and `#` starts a comment. A bearing is N or S, an
+angle of up to 90 degrees, and E or W. Minutes and seconds are optional, and only seconds can have
+a fraction. A due bearing can be just `N`, `East` and so on.
+
+A deed needs at least 3 legs. Numbers can have 9 decimal places, and the perimeter and the start's
+coordinates can be up to a billion. Every pair of legs is compared, so 10,000 legs take under a
+second, and 100,000 about half a minute.
+
+## What's proved and what's tested
+Proved, starting from each leg's computed northing and easting:
+- The perimeter and the gap are the sums over all the legs.
+- A deed is refused for its gap exactly when that gap, unrounded, misses either limit. The
+  comparison allows 10^-25 for each leg, so that a gap exactly on a limit meets it.
+- The adjusted boundary starts and ends exactly on the starting point.
+- Each corner, and each leg's correction, is what the compass rule gives, to about a billionth.
+- A boundary that's accepted never crosses or touches itself, except where neighboring legs meet.
+  Every pair of legs is checked on each run, and that check is proved to miss no such contact and
+  to list every leg that has one.
+- The area is the shoelace formula's, over the adjusted corners, and the report only works it out
+  for an accepted boundary.
+
+Only tested:
+- Reading the deed and the options, and the sines and cosines that give a leg's northing and easting.
+- That a simple boundary is never rejected, unless its legs come within two billionths of touching.
+- That keeping corners to a billionth never hides a touch.
+- The printed report and the exit codes. test/reference.py compares them with a separate
+  calculation on 500 random deeds.
