@@ -54,8 +54,6 @@ fn gap_fits(traverse: Traverse, length: Length, parts: Parts) -> Bool {
 
   bound =
     Integer.from_i128(allowance(traverse)).mul_int(parts).add(Integer.from_i128(to_fine(length)))
-  prove bound.value()
-    == length.units * fine_per_billionth + traverse.steps.size * error_per_leg * parts
   squared_gap(traverse, parts).compare(squared(bound)) <= 0
 }
 

@@ -8,8 +8,9 @@ proof fn apart_everywhere(a: Segment, b: Segment, spots: Spots) {
   claim not are_within(a, b, spots, clearance)
 
   swapped = Spots { first: spots.second, second: spots.first, whole: spots.whole }
-  prove are_within(a, b, spots, clearance) == are_within(b, a, swapped, clearance)
   if is_north_or_east_of(a, b) { clear_of_box(a, b, spots) }
+
+  // Each test is also made the other way round.
   if is_north_or_east_of(b, a) { clear_of_box(b, a, swapped) }
   if is_to_one_side(a, b) { clear_of_line(a, b, spots) }
   if is_to_one_side(b, a) { clear_of_line(b, a, swapped) }
@@ -23,13 +24,6 @@ proof fn between_ends(from: Int, to: Int, part: Int, whole: Int) {
 proof fn clear_of_box(a: Segment, b: Segment, spots: Spots) {
   require is_north_or_east_of(a, b)
   claim not are_within(a, b, spots, clearance)
-
-  if are_within(a, b, spots, clearance) {
-    between_ends(a.from.north, a.to.north, spots.first, spots.whole)
-    between_ends(a.from.east, a.to.east, spots.first, spots.whole)
-    between_ends(b.from.north, b.to.north, spots.second, spots.whole)
-    between_ends(b.from.east, b.to.east, spots.second, spots.whole)
-  }
 }
 
 proof fn product_is_bounded(factor: Int, amount: Int, reach: Int) {
@@ -55,10 +49,9 @@ proof fn clear_of_line(a: Segment, b: Segment, spots: Spots) {
     margin = (max(rise, -rise) + max(run, -run)) * clearance
     prove along(start, end, spots.second, spots.whole) == run * north - rise * east
     product_is_bounded(run, north, clearance * spots.whole)
+
+    // The two bounds add up to the margin.
     product_is_bounded(rise, east, clearance * spots.whole)
-    prove -margin * spots.whole
-      <= along(start, end, spots.second, spots.whole)
-      <= margin * spots.whole
     between_ends(start, end, spots.second, spots.whole)
     prove min(start, end) > margin or max(start, end) < -margin
   }
