@@ -45,7 +45,8 @@ pub spec fn follows_rule(
 // Returns the start, and then the adjusted end of each leg.
 pub fn adjusted_corners(traverse: Traverse, start: Start) -> List<Point> {
   claim result.size == traverse.steps.size + 1
-  claim result[0] == start.point() and result[traverse.steps.size] == start.point()
+  claim result[0].north == start.north.units and result[0].east == start.east.units
+  claim result[traverse.steps.size] == result[0]
   claim every count, corner in result {
     follows_rule(traverse, traverse.steps[..count], start.point(), corner, 1)
   }
