@@ -1,5 +1,5 @@
 // Exact plane geometry, on a grid of billionths.
-part proofs/geometry
+part proofs/geometry, proofs/meeting
 
 // A start is within a billion of 0, the legs lead at most a billion from it, and the correction
 // moves a corner at most a billion more.
@@ -35,9 +35,10 @@ pub spec fn are_within(a: Segment, b: Segment, spots: Spots, distance: Int) -> B
     and -reach <= east <= reach
 }
 
-// Returns whether the two cross, touch or come within the clearance.
+// Returns whether the two cross, touch or come within two billionths. The figure is from NOTES.md,
+// and is written out so that a change to `clearance` can't change what's claimed.
 pub spec fn meet(a: Segment, b: Segment) -> Bool {
-  any spots: Spots { are_within(a, b, spots, clearance) }
+  any spots: Spots { are_within(a, b, spots, 2) }
 }
 
 // Segments are apart exactly when there's room between them for a line that runs north, runs east,
@@ -48,6 +49,8 @@ pub fn are_apart(a: Segment, b: Segment) -> Bool {
       apart_everywhere(a, b, spots)
     }
   }
+
+  claim if not result { meet(a, b) } by { meet_somewhere(a, b) }
 
   is_north_or_east_of(a, b)
     or is_north_or_east_of(b, a)
@@ -62,9 +65,16 @@ pub spec fn overlap(a: Segment, next: Segment) -> Bool {
   }
 }
 
+// Neighbors always meet at their corner, so it's their far ends that have to keep clear.
+pub spec fn doubles_back(a: Segment, next: Segment) -> Bool {
+  meet(Segment { from: a.from, to: a.from }, next)
+    or meet(a, Segment { from: next.to, to: next.to })
+}
+
 // If one doubles back along the other, the far end of the shorter lies on the longer.
 pub fn share_only_corner(a: Segment, next: Segment) -> Bool {
   require a.to == next.from
+  claim result == not doubles_back(a, next)
   claim if result { not overlap(a, next) } by {
     prove every spots: Spots {
       if are_within(a, next, spots, 0) { spots.first == spots.whole and spots.second == 0 }
