@@ -10,9 +10,14 @@ pub fn adjust(traverse: Traverse, limits: Limits, start: Start) -> Outcome {
   claim (result is :over_limits)
     == not (closure.meets_distance(traverse, limits.max_gap)
       and closure.meets_share(traverse, limits.max_share))
+  claim if result is not :over_limits {
+    (result is :adjusted(_)) == parcel.is_simple(compass.adjusted_corners(traverse, start))
+  }
+
   claim if result is :adjusted(found) { found.corners == compass.adjusted_corners(traverse, start) }
   claim if result is :not_simple(contacts) {
     parcel.names_offenders(contacts, compass.adjusted_corners(traverse, start))
+      and parcel.lists_touches(contacts, compass.adjusted_corners(traverse, start))
   }
 
   if not closure.meets_distance(traverse, limits.max_gap) { return :over_limits }

@@ -35,10 +35,55 @@ pub spec fn names_offenders(contacts: [Contact], corners: [Point]) -> Bool {
   }
 }
 
+// Returns whether one leg starts where the other ends.
+pub spec fn are_adjacent(corners: [Point], i: Int, j: Int) -> Bool {
+  follows(corners, i, j) or follows(corners, j, i)
+}
+
+pub spec fn follows(corners: [Point], i: Int, next: Int) -> Bool {
+  next == i + 1 or (i == corners.size - 2 and next == 0)
+}
+
+// Returns whether two different legs touch, as NOTES.md defines that. It allows for rounding, so
+// neighbors can touch without a `clash`.
+pub spec fn touch(corners: [Point], i: Int, j: Int) -> Bool {
+  if not (0 <= i < corners.size - 1 and 0 <= j < corners.size - 1 and i != j) { return false }
+  a = Segment { from: corners[i], to: corners[i + 1] }
+  b = Segment { from: corners[j], to: corners[j + 1] }
+  if follows(corners, i, j) { return geometry.doubles_back(a, b) }
+  if follows(corners, j, i) { return geometry.doubles_back(b, a) }
+  geometry.meet(a, b)
+}
+
+pub spec fn touches_any(corners: [Point], index: Int) -> Bool {
+  any other in 0..corners.size - 1 { touch(corners, index, other) }
+}
+
+pub spec fn is_simple(corners: [Point]) -> Bool {
+  every index in 0..corners.size - 1 { not touches_any(corners, index) }
+}
+
+// Returns whether `other` is the first leg that `leg` touches, and is rightly called a neighbor.
+pub spec fn is_first_touch(contact: Contact, corners: [Point]) -> Bool {
+  touch(corners, contact.leg, contact.other)
+    and (every earlier in 0..contact.other { not touch(corners, contact.leg, earlier) })
+    and contact.are_neighbors == are_adjacent(corners, contact.leg, contact.other)
+}
+
+// Returns whether the contacts name just the legs that touch another, once each and in order.
+pub spec fn lists_touches(contacts: [Contact], corners: [Point]) -> Bool {
+  contacts.map(contact => Int(contact.leg))
+      == range_list(0, corners.size - 1).filter(index => touches_any(corners, index))
+    and every contact in contacts { is_first_touch(contact, corners) }
+}
+
 pub fn Parcel.new(corners: [Point]) -> Parcel {
   require corners.size >= 4, corners[0] == corners[corners.size - 1]
+  claim succeeds == is_simple(corners)
   claim if succeeds { result.corners == corners }
-  claim if fails NotSimple { contacts: named } { names_offenders(named, corners) }
+  claim if fails NotSimple { contacts: named } {
+    names_offenders(named, corners) and lists_touches(named, corners)
+  }
 
   contacts = find_contacts(corners)
   if not contacts.is_empty() { fail NotSimple { contacts } }
@@ -71,6 +116,8 @@ pub fn Parcel.double_area(self) -> Integer {
 fn find_contacts(corners: [Point]) -> List<Contact> {
   require corners.size >= 4, corners[0] == corners[corners.size - 1]
   claim names_offenders(result, corners)
+  claim lists_touches(result, corners)
+  claim result.is_empty() == is_simple(corners)
 
   var contacts = List<Contact>()
   for index in 0..corners.size - 1 {
@@ -83,6 +130,8 @@ fn find_contacts(corners: [Point]) -> List<Contact> {
 fn first_contact(corners: [Point], index: Size) -> Contact? {
   require corners.size >= 4, corners[0] == corners[corners.size - 1], index < corners.size - 1
   claim if result is some(contact) { contact.leg == index } else { not offends(corners, index) }
+  claim (result is not none) == touches_any(corners, index)
+  claim if result is some(contact) { is_first_touch(contact, corners) }
 
   count = corners.size - 1
   before = if index == 0 { count - 1 } else { index - 1 }
@@ -90,6 +139,7 @@ fn first_contact(corners: [Point], index: Size) -> Contact? {
   leg = Segment { from: corners[index], to: corners[index + 1] }
   for other in 0..count {
     invariant every done in 0..other { done == index or not clash(corners, index, done) }
+    invariant every done in 0..other { not touch(corners, index, done) }
 
     if other == index { continue }
     other_leg = Segment { from: corners[other], to: corners[other + 1] }

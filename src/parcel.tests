@@ -77,3 +77,43 @@ test "the offending legs agree with a model" (drawn: Corners) {
   corners = drawn.map(((north, east)) => (Int(north), Int(east)))
   expect offenders(corners) == model_offenders(corners)
 }
+
+// Neighbors touch if they share more than their corner, or if one of them is only that corner.
+fn model_contacts(corners: [(Int, Int)]) -> List<Contact> {
+  count = corners.size
+  legs = List.filled_by(count, at => Set.of(points_along(corners[at], corners[(at + 1) % count])))
+  var contacts = List<Contact>()
+  for leg, spots in legs {
+    for other, other_spots in legs {
+      if other == leg { continue }
+      are_neighbors = (leg - other).abs() == 1 or (leg - other).abs() == count - 1
+      common = spots.intersection(other_spots).size
+      if common > 1
+          or (common == 1 and (not are_neighbors or min(spots.size, other_spots.size) == 1)) {
+        contacts.push(Contact { leg, other, are_neighbors })
+        break
+      }
+    }
+  }
+
+  contacts
+}
+
+test "the leg that's named beside each offending one agrees with a model" (drawn: Corners) {
+  corners = drawn.map(((north, east)) => (Int(north), Int(east)))
+  expect find_contacts(ring(corners)) == model_contacts(corners)
+}
+
+// A triangle, with a short leg partway along its first side.
+fn with_short_leg(length: lengths.Length) -> List<Point> {
+  [point(0, 0), point(0, 5), point(0, 5 + length), point(0, 10), point(10, 10), point(0, 0)]
+}
+
+test "a leg has to be over two billionths long, even in a straight run" {
+  expect Parcel(with_short_leg(0.000_000_003)) succeeds
+  expect find_contacts(with_short_leg(0.000_000_002)) == [
+    Contact { leg: 0, other: 1, are_neighbors: true },
+    Contact { leg: 1, other: 0, are_neighbors: true },
+    Contact { leg: 2, other: 0, are_neighbors: false },
+  ]
+}
