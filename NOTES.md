@@ -20,6 +20,7 @@
 - The misclosure's north and east parts run from the starting point to where the last leg ends.
 - Legs are numbered from 1, without counting comments or blank lines. Each offending leg is named once, with the first leg that it meets.
 - Neighboring legs may run straight on, but may not double back along each other, which they do if the far end of either touches the other. So a leg of two billionths or less, or one that the adjustment shrinks to nothing, is an offending leg.
+- Lines end with LF or CR LF. Any other line break that has text on both sides, such as a lone CR or a form feed, is refused, even in a comment, since it could hide a leg.
 - Decimal degrees are refused, since many calculators write 45°30' as 45.30.
 - A distance has to be above 0, with no sign, exponent, comma or unit.
 - `--unit` converts nothing. It sets the labels, and whether the area is also given in acres or hectares.

@@ -1,11 +1,13 @@
 // Reads a deed, which has a leg on each line, such as `N 45°30'15" E 120.50`.
 import scan
+import unicode
 import ./bearing { Angle, Bearing, Meridian, Seconds, Side }
 import ./lengths { Distance, Length }
 
 pub data Leg { bearing: Bearing, distance: Distance }
 
 pub table Mistake | message: Str {
+  stray_break     | "there's an unusual line break here, so save the deed with LF or CR LF line endings"
   bad_bearing     | "expected a bearing and a distance, such as N 45 30 15 E 120.50"
   fraction        | "degrees and minutes have to be whole, so write 45.5 degrees as 45 30"
   over_sixty      | "minutes and seconds have to be less than 60"
@@ -23,17 +25,26 @@ const degree_marks: List<Text> = ["°", "º", "-"]
 const minute_marks: List<Text> = ["'", "′", "’", "-"]
 const second_marks: List<Text> = ["\"", "\u{2033}", "”", "''"]
 
+// Some editors start a new line at these, so what follows one may be a leg, even after a `#`.
+const unusual_breaks: List<Text> = ["\r", "\u{b}", "\u{c}", "\u{85}", "\u{2028}", "\u{2029}"]
+
 pub fn read_legs(text: Str) -> List<Leg> {
   var legs = List<Leg>()
   for index, line in text.trim_prefix("\u{feff}").lines() {
-    (before_comment, _) = line.cut('#')
-    if before_comment.is_blank() { continue }
-    legs.push(read_leg(before_comment) catch mistake {
-      fail BadLine { number: index + 1, mistake }
-    })
+    found = read_line(line) catch mistake { fail BadLine { number: index + 1, mistake } }
+    if found is some(leg) { legs.push(leg) }
   }
 
   legs
+}
+
+// Returns none for a line that's blank, or only a comment.
+fn read_line(line: Str) -> Leg? {
+  if unusual_breaks.any(mark => unicode.trim(line).contains(mark)) { fail Mistake.stray_break }
+
+  (before_comment, _) = line.cut('#')
+  if before_comment.is_blank() { return none }
+  read_leg(before_comment)
 }
 
 fn read_leg(line: Str) -> Leg {

@@ -62,3 +62,13 @@ test "comments and blank lines are skipped, but count toward a line's number" {
   expect read_legs("\u{feff}# Lot 7\r\n\r\nN 1\r\n \nE 2").size == 2
   expect read_legs("# Lot 7\n\nN 1\nE two\n") fails BadLine { number: 4, mistake: :bad_distance }
 }
+
+test "an unusual line break can't hide a leg in a comment, or join two lines" {
+  line_break = each("\r", "\u{b}", "\u{c}", "\u{85}", "\u{2028}", "\u{2029}")
+  line = each("E 2 # a pin|S 3", "# a pin|S 3", "N 45|30 E 2", "E 2|S 3").replace("|", line_break)
+  expect read_legs("N 1\n{line}\nW 4") fails BadLine { number: 2, mistake: :stray_break }
+}
+
+test "a page break or a spare CR at either end of a line is harmless" {
+  expect read_legs("N 1\r\r\n\u{c}\n\u{c}E 2 # a pin\u{2028}\nS 3\r") == read_legs("N 1\nE 2\nS 3")
+}
