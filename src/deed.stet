@@ -7,6 +7,7 @@ import ./lengths { Distance, Length }
 pub data Leg { bearing: Bearing, distance: Distance }
 
 pub table Mistake | message: Str {
+  not_utf8        | "the deed isn't UTF-8 text"
   stray_break     | "there's an unusual line break here, so save the deed with LF or CR LF line endings"
   bad_bearing     | "expected a bearing and a distance, such as N 45 30 15 E 120.50"
   fraction        | "degrees and minutes have to be whole, so write 45.5 degrees as 45 30"
@@ -28,9 +29,9 @@ const second_marks: List<Text> = ["\"", "\u{2033}", "”", "''"]
 // Some editors start a new line at these, so what follows one may be a leg, even after a `#`.
 const unusual_breaks: List<Text> = ["\r", "\u{b}", "\u{c}", "\u{85}", "\u{2028}", "\u{2029}"]
 
-pub fn read_legs(text: Str) -> List<Leg> {
+pub fn read_legs(deed: [u8]) -> List<Leg> {
   var legs = List<Leg>()
-  for index, line in text.trim_prefix("\u{feff}").lines() {
+  for index, line in without_byte_order_mark(deed).lines() {
     found = read_line(line) catch mistake { fail BadLine { number: index + 1, mistake } }
     if found is some(leg) { legs.push(leg) }
   }
@@ -38,8 +39,11 @@ pub fn read_legs(text: Str) -> List<Leg> {
   legs
 }
 
+fn without_byte_order_mark(deed: [u8]) -> [u8] { deed.strip_prefix("\u{feff}") else deed }
+
 // Returns none for a line that's blank, or only a comment.
-fn read_line(line: Str) -> Leg? {
+fn read_line(bytes: [u8]) -> Leg? {
+  line = bytes.utf8() else fail Mistake.not_utf8
   if unusual_breaks.any(mark => unicode.trim(line).contains(mark)) { fail Mistake.stray_break }
 
   (before_comment, _) = line.cut('#')

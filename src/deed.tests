@@ -72,3 +72,9 @@ test "an unusual line break can't hide a leg in a comment, or join two lines" {
 test "a page break or a spare CR at either end of a line is harmless" {
   expect read_legs("N 1\r\r\n\u{c}\n\u{c}E 2 # a pin\u{2028}\nS 3\r") == read_legs("N 1\nE 2\nS 3")
 }
+
+test "a degree sign in Latin-1 is refused by its line, unless an earlier line is bad" {
+  latin = concat(["N 45", [0xb0], " E 2\n"])
+  expect read_legs(concat(["N 1\n\n", latin])) fails BadLine { number: 3, mistake: :not_utf8 }
+  expect read_legs(concat(["N 0\n\n", latin])) fails BadLine { number: 1, mistake: :bad_distance }
+}

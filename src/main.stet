@@ -37,8 +37,7 @@ type BadInput { message: Text }
 
 fn read_deed(file: cli.FileOrDash?) -> List<deed.Leg> {
   bytes = io.reader_or_stdin(file?.path()).read_all() catch e { fail BadInput { message: "{e}" } }
-  text = bytes.utf8() else fail BadInput { message: "the deed isn't UTF-8 text" }
-  deed.read_legs(text) catch line {
+  deed.read_legs(bytes) catch line {
     fail BadInput { message: "line {line.number}: {line.mistake.message}" }
   }
 }

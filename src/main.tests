@@ -116,7 +116,7 @@ test "input that can't be read is refused" with scenarios {
       == input_error("line 3: a bearing can't be more than 90 degrees")
     expect run_command(limits, input: "") == input_error("a boundary needs at least 3 legs")
     scenarios.write_file("latin", [0x4e, 0xb0])
-    expect run_command("latin {limits}") == input_error("the deed isn't UTF-8 text")
+    expect run_command("latin {limits}") == input_error("line 1: the deed isn't UTF-8 text")
   })
 }
 
