@@ -29,9 +29,40 @@ const second_marks: List<Text> = ["\"", "\u{2033}", "”", "''"]
 // Some editors start a new line at these, so what follows one may be a leg, even after a `#`.
 const unusual_breaks: List<Text> = ["\r", "\u{b}", "\u{c}", "\u{85}", "\u{2028}", "\u{2029}"]
 
+pub spec fn lines_of(deed: [u8]) -> List<List<u8>> {
+  if deed.starts_with("\u{feff}") { deed[3..].line_list() } else { deed.line_list() }
+}
+
+// Returns whether a line has anything but blanks before its first `#`.
+pub spec fn has_content(line: [u8]) -> Bool {
+  not every code in utf8_chars(line.cut('#').0) { is_blank_char(code) }
+}
+
+// Returns whether `legs` is what the lines with content say, one for one and in order.
+pub spec fn are_read_from(legs: [Leg], lines: [List<u8>]) -> Bool {
+  written = lines.filter(line => has_content(line))
+  legs.size == written.size
+    and every at, leg in legs { read_line(written[at]) returns some(read) and read == leg }
+}
+
 pub fn read_legs(deed: [u8]) -> List<Leg> {
+  spec lines = lines_of(deed)
+  claim if succeeds { are_read_from(result, lines) }
+  claim if succeeds {
+    every line in lines { read_line(line) succeeds }
+  }
+
+  claim if fails BadLine { number: bad, mistake: reason } {
+    1 <= bad <= lines.size
+      and (read_line(lines[bad - 1]) fails found and found == reason)
+      and every line in lines[..bad - 1] { read_line(line) succeeds }
+  }
+
   var legs = List<Leg>()
   for index, line in without_byte_order_mark(deed).lines() {
+    invariant are_read_from(legs, lines[..index])
+    invariant every done in lines[..index] { read_line(done) succeeds }
+
     found = read_line(line) catch mistake { fail BadLine { number: index + 1, mistake } }
     if found is some(leg) { legs.push(leg) }
   }
@@ -43,6 +74,8 @@ fn without_byte_order_mark(deed: [u8]) -> [u8] { deed.strip_prefix("\u{feff}") e
 
 // Returns none for a line that's blank, or only a comment.
 fn read_line(bytes: [u8]) -> Leg? {
+  claim if succeeds { (result is not none) == has_content(bytes) }
+
   line = bytes.utf8() else fail Mistake.not_utf8
   if unusual_breaks.any(mark => unicode.trim(line).contains(mark)) { fail Mistake.stray_break }
 

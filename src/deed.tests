@@ -78,3 +78,106 @@ test "a degree sign in Latin-1 is refused by its line, unless an earlier line is
   expect read_legs(concat(["N 1\n\n", latin])) fails BadLine { number: 3, mistake: :not_utf8 }
   expect read_legs(concat(["N 0\n\n", latin])) fails BadLine { number: 1, mistake: :bad_distance }
 }
+
+type Notation = spaces | dashes | marks | typeset
+
+// This doesn't use the way that a Bearing prints itself.
+fn written(leg: Leg, notation: Notation) -> Text {
+  billionths = leg.bearing.angle.units
+  whole = billionths / 1_000_000_000
+  (degrees, minutes) = (whole / 3600, whole / 60 % 60)
+  seconds = "{whole % 60}.{(billionths % 1_000_000_000).zero_pad(9)}"
+  meridian = if leg.bearing.meridian is :north { "North" } else { "South" }
+  side = if leg.bearing.side is :east { "East" } else { "West" }
+  match notation {
+    :spaces => "{meridian[..1]} {degrees} {minutes} {seconds} {side[..1]} {leg.distance}"
+    :dashes =>
+      "{meridian[..1]}\t{degrees}-{minutes}-{seconds}\t{side[..1]}\t{leg.distance}\t".lower_ascii()
+    :marks => "{meridian[..1]}{degrees}°{minutes}'{seconds}\"{side[..1]} {leg.distance}#"
+    :typeset => "  {meridian} {degrees}° {minutes}′ {seconds}\u{2033} {side}  {leg.distance}  # N 1"
+  }
+}
+
+type Line = leg(Leg, Notation) | commented_out(Leg) | empty | spaces
+
+table Typo            | text: Str        | mistake: Mistake {
+  one_word            | "thence"         | :bad_bearing
+  no_side             | "N 45 10 # E"    | :bad_bearing
+  two_legs            | "N 10 E 10 S 10" | :bad_bearing
+  distance_in_comment | "N 45 E # 10"    | :bad_distance
+  decimal_degrees     | "N 45.30 E 10"   | :fraction
+  joined              | "# a pin\rN 10"  | :stray_break
+}
+
+fn text_of(line: Line) -> Text {
+  match line {
+    :leg(leg, notation) => written(leg, notation)
+    :commented_out(leg) => " # {written(leg, :marks)}"
+    :empty => ""
+    :spaces => " \t\u{a0}"
+  }
+}
+
+data Layout { has_order_mark: Bool, has_cr: Bool, ends_last_line: Bool }
+
+fn laid_out(lines: [Text], layout: Layout) -> Text {
+  start = if layout.has_order_mark { "\u{feff}" } else { "" }
+  ending = if layout.has_cr { "\r\n" } else { "\n" }
+  "{start}{lines.join(ending)}{if layout.ends_last_line { ending } else { "" }}"
+}
+
+test "every leg that's written is read once, in order" (lines: List<Line>, layout: Layout) {
+  legs = lines.filter_map(line => if line is :leg(leg, _) { some(leg) } else { none })
+  expect read_legs(laid_out(lines.map(text_of), layout)) == legs
+}
+
+test "the first bad line is refused by its own number" (
+  before: List<Line>,
+  typo: Typo,
+  after: List<Line>,
+  last: Typo?,
+  layout: Layout,
+) {
+  var lines = before.map(text_of)
+  lines.push(typo.text)
+  lines.append(after.map(text_of))
+  if last is some(later) { lines.push(later.text) }
+  expect read_legs(laid_out(lines, layout)) fails bad
+    and bad == BadLine { number: before.size + 1, mistake: typo.mistake }
+}
+
+// A number, and the mark that follows it.
+data Part { number: Seconds, mark: Text }
+
+fn model_angle(parts: [Part]) -> Seconds? {
+  own_marks = [["", "°", "-"], ["", "'", "-"], ["", "\"", "''"]]
+  var total: Seconds = 0
+  for place, part in parts {
+    if not own_marks[place].has(part.mark) { return none }
+    if place < 2 and part.number.units % 1_000_000_000 != 0 { return none }
+    if place > 0 and part.number >= 60 { return none }
+    total += part.number * [3600, 60, 1][place]
+  }
+
+  if total > 90 * 3600 { none } else { total }
+}
+
+test "every angle of up to three marked parts is read as a model reads it, or refused" {
+  numbers: List<Seconds> = [0, 0.5, 59, 60, 89, 90, 91]
+  parts =
+    numbers.flat_map(number => ["", "°", "'", "\"", "''", "-"].map(mark => Part { number, mark }))
+  var angles = List<List<Part>>()
+  for first in parts {
+    angles.push([first])
+    for second in parts {
+      angles.push([first, second])
+      for third in parts { angles.push([first, second, third]) }
+    }
+  }
+
+  for angle in angles {
+    text = angle.map(part => "{part.number.text().without_trailing_zeros()}{part.mark}").join(" ")
+    read: Seconds? = some(read_leg("N {text} E 1").bearing.angle) catch _ { none }
+    expect (text, read) == (text, model_angle(angle))
+  }
+}
