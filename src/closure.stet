@@ -28,9 +28,10 @@ pub Share is Shown, FromText {
 pub data Limits { max_gap: MaxGap, max_share: Share }
 
 // Returns whether the gap, less the allowance for error, is at most `amount / parts` fine units.
-// Both sides are squared, so no square root is rounded.
+// Both sides are squared, so no square root is rounded. The allowance is written out, so that a
+// change to `error_per_leg` can't change what's claimed.
 pub spec fn gap_is_at_most(traverse: Traverse, amount: Int, parts: Int) -> Bool {
-  bound = amount + traverse.steps.size * error_per_leg * parts
+  bound = amount + traverse.steps.size * 100 * parts
   square(traverse.gap.north * parts) + square(traverse.gap.east * parts) <= square(bound)
 }
 
