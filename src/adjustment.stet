@@ -3,6 +3,7 @@ import ./closure { Limits }
 import ./compass { Start }
 import ./parcel { Contact, Parcel }
 import ./traverse { Traverse }
+import ./unrounded
 
 pub type Outcome = over_limits | not_simple(List<Contact>) | adjusted(Parcel)
 
@@ -20,12 +21,20 @@ pub fn adjust(traverse: Traverse, limits: Limits, start: Start) -> Outcome {
       and parcel.lists_touches(contacts, compass.adjusted_corners(traverse, start))
   }
 
+  // A leg that would cross or touch another if no corner were rounded is always named.
+  claim every index in 0..traverse.steps.size {
+    if unrounded.offends(traverse, start, index) {
+      result is :over_limits
+        or (result is :not_simple(contacts) and contacts.any(contact => contact.leg == index))
+    }
+  }
+
   if not closure.meets_distance(traverse, limits.max_gap) { return :over_limits }
   if not closure.meets_share(traverse, limits.max_share) { return :over_limits }
 
-  found = Parcel(compass.adjusted_corners(traverse, start)) catch e {
-    return :not_simple(e.contacts)
-  }
+  corners = compass.adjusted_corners(traverse, start)
+  proof unrounded.no_touch_is_hidden(traverse, start, corners)
+  found = Parcel(corners) catch e { return :not_simple(e.contacts) }
 
   :adjusted(found)
 }

@@ -74,7 +74,10 @@ pub spec fn is_first_touch(contact: Contact, corners: [Point]) -> Bool {
 pub spec fn lists_touches(contacts: [Contact], corners: [Point]) -> Bool {
   contacts.map(contact => Int(contact.leg))
       == range_list(0, corners.size - 1).filter(index => touches_any(corners, index))
-    and every contact in contacts { is_first_touch(contact, corners) }
+    and (every contact in contacts { is_first_touch(contact, corners) })
+    and every index in 0..corners.size - 1 {
+      if touches_any(corners, index) { contacts.any(contact => contact.leg == index) }
+    }
 }
 
 pub fn Parcel.new(corners: [Point]) -> Parcel {
