@@ -1,85 +1,216 @@
 #!/usr/bin/env python3
-"""Compares the built program, $PROGRAM, with a textbook calculation in floats, on random deeds."""
+"""Compares the built program, $PROGRAM, with a textbook calculation to 80 digits, on random deeds."""
 import collections
+import decimal
 import math
 import os
 import random
 import re
 import subprocess
+from decimal import Decimal
+
+decimal.getcontext().prec = 80
+PI = Decimal("3.1415926535897932384626433832795028841971693993751058209749445923078164062862090")
+NOISE = Decimal("1e-50")  # Figures that are this close are equal.
+BILLIONTH = Decimal("1e-9")
+FULL_TURN = 360 * 3600
+LAND_UNITS = {"ft": ("acres", 43560), "m": ("ha", 10000)}
+
+# A leg is (azimuth in seconds, distance).
+Job = collections.namedtuple("Job", "legs max_gap one_in start unit")
 
 
-def random_legs(rng):
-    """Returns (azimuth in seconds, distance) for each side of a roughly measured polygon."""
+class Point(collections.namedtuple("Point", "north east")):
+    def __add__(self, other):
+        return Point(self.north + other.north, self.east + other.east)
+
+    def __sub__(self, other):
+        return Point(self.north - other.north, self.east - other.east)
+
+    def __mul__(self, factor):
+        return Point(self.north * factor, self.east * factor)
+
+    def __abs__(self):
+        return self.dot(self).sqrt()
+
+    def dot(self, other):
+        return self.north * other.north + self.east * other.east
+
+    def cross(self, other):
+        return self.north * other.east - self.east * other.north
+
+
+ORIGIN = Point(Decimal(0), Decimal(0))
+
+
+def step_for(azimuth, distance):
+    """Adds up the series for distance * e^(i * azimuth)."""
+    radians = 2 * PI * azimuth / FULL_TURN
+    total, term = ORIGIN, Point(distance, 0)
+    for power in range(1, 110):
+        total += term
+        term = Point(-term.east, term.north) * (radians / power)
+    return total
+
+
+def bearing_parts(azimuth):
+    meridian = "S" if 324000 < azimuth < 972000 else "N"
+    side = "E" if azimuth <= 648000 else "W"
+    angle = min(azimuth, abs(azimuth - 648000), FULL_TURN - azimuth)
+    return meridian, int(angle // 3600), int(angle // 60 % 60), angle % 60, side
+
+
+def plain(number):
+    return f"{Decimal(number).normalize():f}"
+
+
+def deed_line(azimuth, distance):
+    meridian, degrees, minutes, seconds, side = bearing_parts(azimuth)
+    return f"{meridian} {degrees}-{minutes}-{plain(seconds)} {side} {plain(distance)}\n"
+
+
+def printed_bearing(azimuth):
+    meridian, degrees, minutes, seconds, side = bearing_parts(azimuth)
+    padding = "0" if seconds < 10 else ""
+    return f"{meridian} {degrees:02}°{minutes:02}'{padding}{plain(seconds)}\" {side}"
+
+
+def lies_on(point, side):
+    start, end = side
+    direction = end - start
+    along = (point - start).dot(direction) / max(direction.dot(direction), NOISE)
+    distance = abs(start + direction * min(max(along, 0), 1) - point)
+
+    # Rounding decides a miss this narrow, so there would be no one right answer.
+    assert not NOISE < distance < 5 * BILLIONTH
+    return distance <= NOISE
+
+
+def straddles(line, other):
+    direction = line[1] - line[0]
+    turns = [direction.cross(end - line[0]) for end in other]
+    return min(turns) < -NOISE and max(turns) > NOISE
+
+
+def contact(sides, i, j):
+    """Returns the report's words for how leg i meets leg j, or None if it doesn't."""
+    for first, second in ((i, j), (j, i)):
+        if (first + 1) % len(sides) == second:
+            a, b = sides[first], sides[second]
+            return "overlaps" if lies_on(a[0], b) or lies_on(b[1], a) else None
+
+    a, b = sides[i], sides[j]
+    touches = any(lies_on(end, b) for end in a) or any(lies_on(end, a) for end in b)
+    return "crosses or touches" if touches or (straddles(a, b) and straddles(b, a)) else None
+
+
+def offending_lines(job, sides):
+    for i, (azimuth, distance) in enumerate(job.legs):
+        for j in range(len(sides)):
+            if j != i and (verb := contact(sides, i, j)):
+                leg = f"{printed_bearing(azimuth)} {plain(distance)} {job.unit}"
+                yield f"Leg {i + 1} ({leg}) {verb} leg {j + 1}."
+                break
+
+
+def expected_report(job):
+    """Returns the exit code and the lines. In a line, each {} stands for a figure that follows."""
+    unit = job.unit
+    steps = [step_for(*leg) for leg in job.legs]
+    gap, perimeter = sum(steps, ORIGIN), sum(distance for _, distance in job.legs)
+    least_gap = abs(gap) - NOISE
+    lines = [
+        (f"Legs {len(steps)}",),
+        (f"Perimeter {{}} {unit}", perimeter),
+        (f"Misclosure {{}} {unit} (north {{}}, east {{}})", abs(gap), *gap),
+        (f"Precision 1:{int(perimeter / least_gap)}" if least_gap > 0 else "Precision closes exactly",),
+        (f"Limits {plain(job.max_gap)} {unit} and 1:{job.one_in}",),
+    ]
+
+    missed = []
+    if least_gap > job.max_gap:
+        shown = plain(least_gap.quantize(BILLIONTH, decimal.ROUND_UP))
+        missed.append((f"The gap of {shown} {unit} is over the limit of {plain(job.max_gap)} {unit}.",))
+    if least_gap > perimeter / job.one_in:
+        missed.append((f"The gap is more than 1:{job.one_in} of the perimeter.",))
+    if missed:
+        lines.append(("Not adjusted: the misclosure is too large, so there are no corners or area.",))
+        return 1, lines + missed
+
+    corners = [job.start]
+    for step, (_, distance) in zip(steps, job.legs):
+        corners.append(corners[-1] + step - gap * (distance / perimeter))
+    sides = list(zip(corners, corners[1:]))
+    if offending := [(line,) for line in offending_lines(job, sides)]:
+        lines.append(("Adjustment rejected: the boundary would cross or touch itself, "
+                      "so there are no corners or area.",))
+        return 3, lines + offending
+
+    lines.append(("Adjusted by the compass rule.",))
+    lines.append(("Leg Deed bearing Deed distance Corner north Corner east",))
+    lines.append(("Start {} {}", *job.start))
+    for number, (azimuth, distance) in enumerate(job.legs, 1):
+        lines.append((f"{number} {printed_bearing(azimuth)} {{}} {{}} {{}}", distance, *corners[number]))
+    area = abs(sum(a.cross(b) for a, b in sides)) / 2
+    land_unit, land_size = LAND_UNITS[unit]
+    lines.append((f"Area {{}} sq {unit} ({{}} {land_unit})", area, area / land_size))
+    return 0, lines
+
+
+def matches(printed, wording, *figures):
+    found = re.fullmatch(re.escape(wording).replace(r"\{\}", r"(-?\d+\.\d{4})"), printed)
+    return found and all(
+        abs(Decimal(shown) - figure) < Decimal("0.00006")
+        for shown, figure in zip(found.groups(), figures, strict=True))
+
+
+def check(job):
+    """Checks every line of the report for one deed, and returns its exit code."""
+    options = [
+        "--max-gap", plain(job.max_gap), "--max-share", f"1:{job.one_in}", "--unit", job.unit,
+        "--north", plain(job.start.north), "--east", plain(job.start.east),
+    ]
+    deed = "".join(deed_line(*leg) for leg in job.legs)
+    run = subprocess.run(
+        [os.environ["PROGRAM"], *options], input=deed, capture_output=True, encoding="utf-8")
+    printed = [" ".join(line.split()) for line in run.stdout.splitlines() if line]
+
+    exit_code, lines = expected_report(job)
+    context = f"{' '.join(options)}\n{deed}\n{run.stdout}{run.stderr}"
+    assert (run.returncode, len(printed)) == (exit_code, len(lines)), f"{lines}\n{context}"
+    for shown, line in zip(printed, lines):
+        assert matches(shown, *line), f"expected {line}\n{context}"
+    return exit_code
+
+
+def placed(rng, legs, max_gap, one_in):
+    """Gives a deed a start, which may be anywhere that's allowed, and a unit."""
+    def coordinate():
+        reach = rng.choice([0, 10**13, 10**18])
+        return rng.choice([-reach, reach, rng.randint(-reach, reach)]) * BILLIONTH
+
+    return Job(legs, max_gap, one_in, Point(coordinate(), coordinate()), rng.choice(["ft", "m"]))
+
+
+def rough_polygon(rng):
+    """Draws a polygon that's measured to a second and a hundredth, with limits near its gap."""
     angles = [rng.uniform(0, math.tau) for _ in range(rng.randint(3, 9))]
     if rng.random() < 0.6:
         angles.sort()
     points = [rng.uniform(50, 900) * complex(math.cos(a), math.sin(a)) for a in angles]
     sides = [b - a for a, b in zip(points, points[1:] + points[:1])]
-    return [
-        (round(math.degrees(math.atan2(s.imag, s.real)) * 3600) % 1296000,
-         round(abs(s) + rng.uniform(0, 0.1), 2))
+    legs = [
+        (round(math.degrees(math.atan2(s.imag, s.real)) * 3600) % FULL_TURN,
+         round(Decimal(abs(s) + rng.uniform(0, 0.1)), 2))
         for s in sides
     ]
+    return placed(rng, legs, Decimal(rng.randint(0, 400)) / 1000, rng.randint(1, 60000))
 
 
-def deed_line(azimuth, distance):
-    meridian = "S" if 324000 < azimuth < 972000 else "N"
-    side = "E" if azimuth <= 648000 else "W"
-    angle = min(azimuth % 648000, -azimuth % 648000)
-    return f"{meridian} {angle // 3600}-{angle // 60 % 60}-{angle % 60} {side} {distance}\n"
+def check_many(draw, count, expected_codes):
+    rng = random.Random(1)
+    exit_codes = collections.Counter(check(draw(rng)) for _ in range(count))
+    assert all(exit_codes[code] >= 20 for code in expected_codes), exit_codes
 
 
-def cross(a, b):
-    return (a.conjugate() * b).imag
-
-
-def straddles(line, other):
-    direction = line[1] - line[0]
-    return cross(direction, other[0] - line[0]) * cross(direction, other[1] - line[0]) < 0
-
-
-def assert_printed(pattern, report, expected):
-    printed = [float(n) for n in re.findall(pattern, report, re.M)]
-    assert len(printed) == len(expected), report
-    assert all(abs(p - e) < 0.00006 for p, e in zip(printed, expected)), (expected, report)
-
-
-def check(legs):
-    """Checks the report for one deed, and returns its exit code. A point is north + east * i."""
-    run = subprocess.run(
-        [os.environ["PROGRAM"], "--max-gap", "0.1", "--max-share", "1:30000", "--north", "5000"],
-        input="".join(deed_line(*leg) for leg in legs), capture_output=True, text=True)
-    report = run.stdout
-    steps = [d * complex(math.cos(math.radians(a / 3600)), math.sin(math.radians(a / 3600)))
-             for a, d in legs]
-    gap, perimeter = sum(steps), sum(d for _, d in legs)
-    assert_printed(r"^Misclosure +(\S+)", report, [abs(gap)])
-    if abs(gap) > 0.1 or abs(gap) / perimeter > 1 / 30000:
-        assert run.returncode == 1 and "Area" not in report, report
-        return 1
-
-    corners = [complex(5000, 0)]
-    for step in steps:
-        corners.append(corners[-1] + step - gap * abs(step) / perimeter)
-    sides = list(zip(corners, corners[1:]))
-    crossing = [
-        i + 1 for i, a in enumerate(sides)
-        if any(1 < abs(i - j) < len(sides) - 1 and straddles(a, b) and straddles(b, a)
-               for j, b in enumerate(sides))
-    ]
-    if crossing:
-        assert run.returncode == 3 and "Area" not in report, report
-        assert_printed(r"^  Leg (\d+)", report, crossing)
-        return 3
-
-    assert run.returncode == 0, report
-    assert_printed(r"^(?:Start|\d).* (\S+) +\S+$", report, [c.real for c in corners])
-    assert_printed(r"^(?:Start|\d).* (\S+)$", report, [c.imag for c in corners])
-    area = abs(sum(cross(a, b) for a, b in sides)) / 2
-    assert_printed(r"^Area +(\S+)", report, [area])
-    return 0
-
-
-rng = random.Random(1)
-exit_codes = collections.Counter(check(random_legs(rng)) for _ in range(500))
-assert all(exit_codes[code] >= 20 for code in (0, 1, 3)), exit_codes
+check_many(rough_polygon, 500, (0, 1, 3))
