@@ -207,6 +207,49 @@ def rough_polygon(rng):
     return placed(rng, legs, Decimal(rng.randint(0, 400)) / 1000, rng.randint(1, 60000))
 
 
+def turned(rng, legs):
+    """Turns a deed to any bearing, and starts it at any of its corners."""
+    turn = rng.choice([0, rng.randrange(FULL_TURN), rng.randrange(FULL_TURN * 10**9) * BILLIONTH])
+    first = rng.randrange(len(legs))
+    return [((azimuth + turn) % FULL_TURN, distance) for azimuth, distance in legs[first:] + legs[:first]]
+
+
+def lattice_walk(rng):
+    """Draws a walk on squares or triangles that closes exactly, and often touches itself exactly."""
+    moves = rng.choice([
+        [(1, 0), (0, 1), (-1, 0), (0, -1)],
+        [(1, 0), (0, 1), (-1, 1), (-1, 0), (0, -1), (1, -1)],
+    ])
+    while True:
+        # Most walks never turn straight back, so that legs that aren't neighbors get to meet.
+        turns = [t for t in range(len(moves)) if 2 * t != len(moves) or rng.random() < 0.2]
+        walk, heading = [], 0
+        for _ in range(rng.randint(3, 10)):
+            heading = (heading + rng.choice(turns)) % len(moves)
+            walk.append((heading, rng.randint(1, 3)))
+        if all(sum(moves[way][axis] * count for way, count in walk) == 0 for axis in (0, 1)):
+            break
+
+    size = rng.randint(10**3, 10**11) * BILLIONTH
+    legs = [(way * FULL_TURN // len(moves), count * size) for way, count in walk]
+    return placed(rng, turned(rng, legs), 0, rng.choice([1, 2**63 - 1]))
+
+
+def gap_on_a_limit(rng):
+    """Draws a rectangle whose gap is exactly on each limit, or the least step to either side."""
+    a, b, c = rng.choice([(0, 1, 1), (3, 4, 5), (12, 5, 13), (8, 15, 17)])
+    size = 2 * rng.choice([1, rng.randint(1, 10**6)]) * BILLIONTH
+    gap = c * size
+    one_in = 2 * rng.randint(int(10 / gap), int(2000 / gap))
+    half = (gap * one_in - (a + b) * size) / 2
+    height = round(half * Decimal(rng.uniform(0.2, 0.8)), 9)
+    width = half - height
+    distances = [height + a * size, width + b * size, height, width]
+    legs = turned(rng, [(way * FULL_TURN // 4, distance) for way, distance in enumerate(distances)])
+    nudges = [0, 0, -1, 1]
+    return placed(rng, legs, gap + rng.choice(nudges) * BILLIONTH, one_in + rng.choice(nudges))
+
+
 def check_many(draw, count, expected_codes):
     rng = random.Random(1)
     exit_codes = collections.Counter(check(draw(rng)) for _ in range(count))
@@ -214,3 +257,5 @@ def check_many(draw, count, expected_codes):
 
 
 check_many(rough_polygon, 500, (0, 1, 3))
+check_many(lattice_walk, 500, (0, 3))
+check_many(gap_on_a_limit, 300, (0, 1))
