@@ -61,7 +61,6 @@ pub fn read_legs(deed: [u8]) -> List<Leg> {
   var legs = List<Leg>()
   for index, line in without_byte_order_mark(deed).lines() {
     invariant are_read_from(legs, lines[..index])
-    invariant every done in lines[..index] { read_line(done) succeeds }
 
     found = read_line(line) catch mistake { fail BadLine { number: index + 1, mistake } }
     if found is some(leg) { legs.push(leg) }

@@ -142,7 +142,6 @@ fn first_contact(corners: [Point], index: Size) -> Contact? {
   leg = Segment { from: corners[index], to: corners[index + 1] }
   for other in 0..count {
     invariant every done in 0..other { done == index or not clash(corners, index, done) }
-    invariant every done in 0..other { not touch(corners, index, done) }
 
     if other == index { continue }
     other_leg = Segment { from: corners[other], to: corners[other + 1] }

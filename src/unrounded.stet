@@ -75,10 +75,6 @@ pub proof fn no_touch_is_hidden(traverse: Traverse, start: Start, corners: [Poin
     if offends(traverse, start, index) { parcel.touches_any(corners, index) }
   }
 
-  prove every count, corner in corners {
-    is_kept_as(exact_corner(traverse, start, count), corner, scale_of(traverse))
-  }
-
   prove every i in 0..traverse.steps.size {
     every j in 0..traverse.steps.size {
       every spots: Spots {
@@ -190,7 +186,6 @@ proof fn kept_legs_meet(
   spot_stays_near(
     exact_b.from.east, exact_b.to.east, b.from.east, b.to.east, spots.second, spots.whole, scale,
   )
-  prove geometry.are_within(a, b, spots, 2)
 }
 
 proof fn spot_stays_near(

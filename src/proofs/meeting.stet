@@ -25,10 +25,8 @@ proof fn meet_somewhere(a: Segment, b: Segment) {
   } else if magnitude(end) <= margin {
     meet_from_spot(a, b, 1, 1)
   } else if start > 0 {
-    prove along(start, end, start, start - end) == 0
     meet_from_spot(a, b, start, start - end)
   } else {
-    prove along(start, end, -start, end - start) == 0
     meet_from_spot(a, b, -start, end - start)
   }
 }
@@ -52,6 +50,7 @@ proof fn meet_from_spot(a: Segment, b: Segment, part: Int, whole: Int) {
   prove 0 <= spots.first <= spots.whole and spots.whole > 0
   prove lines_are_near(a, b, spots)
   if 0 <= second <= spots.whole {
+    // Both spots are between their ends, so these will do.
     prove are_within(a, b, spots, clearance)
   } else {
     overshot_end_is_near(a, b, spots)
@@ -116,6 +115,7 @@ proof fn overshot_end_is_near(a: Segment, b: Segment, spots: Spots) {
   claim if spots.second < 0 { is_in_hexagon(a, b.from) }
   claim if spots.second > spots.whole { is_in_hexagon(a, b.to) }
 
+  // Each of the hexagon's three strips is taken in turn.
   between_ends(a.from.north, a.to.north, spots.first, spots.whole)
   end_is_in_strip(
     b.from.north,
@@ -137,8 +137,6 @@ proof fn overshot_end_is_near(a: Segment, b: Segment, spots: Spots) {
 
   north = north_apart(a, b, spots)
   east = east_apart(a, b, spots)
-  prove along(turn(a, b.from), turn(a, b.to), spots.second, spots.whole)
-    == run_of(a) * north - rise_of(a) * east
   product_is_bounded(run_of(a), north, clearance * spots.whole)
   product_is_bounded(rise_of(a), east, clearance * spots.whole)
   margin = span(a) * clearance
@@ -158,21 +156,16 @@ proof fn end_meets(a: Segment, b: Segment, which: Int) {
   first = nearest(rise_of(a), run_of(a), north, east)
   nearest_is_near(rise_of(a), run_of(a), north, east, clearance)
   if a.from == a.to {
+    // A segment of no length has only one spot.
     prove are_within(a, b, Spots { first: 0, second: which, whole: 1 }, clearance)
   } else if 0 <= first <= span(a) {
-    prove are_within(a, b, Spots { first, second: which * span(a), whole: span(a) }, clearance) by {
-      cases which
-    }
+    prove are_within(a, b, Spots { first, second: which * span(a), whole: span(a) }, clearance)
   } else {
-    end_is_in_strip(0, rise_of(a), first, span(a), north - clearance, north + clearance)
-    end_is_in_strip(0, run_of(a), first, span(a), east - clearance, east + clearance)
     prove are_within(
       a,
       b,
       Spots { first: if first < 0 { 0 } else { 1 }, second: which, whole: 1 },
       clearance,
-    ) by {
-      cases which
-    }
+    )
   }
 }
