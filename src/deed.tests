@@ -46,7 +46,9 @@ test "a mistyped bearing is refused" {
 
 test "an angle that's out of range or ambiguous is refused" {
   expect read_leg(each("N 45.30 E 1", "N 45 30.5 E 1")) fails :fraction
-  expect read_leg(each("N 45 60 E 1", "N 45 0 60 E 1")) fails :over_sixty
+  expect read_leg(
+    each("N 45 60 E 1", "N 45 0 60 E 1", "N 0 99999999999999999999 E 1")
+  ) fails :over_sixty
   expect read_leg(
     each("N 91 E 1", "N 90 0 0.1 E 1", "N 99999999999999999999 E 1")
   ) fails :over_ninety

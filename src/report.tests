@@ -1,0 +1,32 @@
+import ./bearing { Bearing }
+import ./compass { Start }
+import ./closure { Share }
+import ./deed
+
+fn report_for(legs: [Leg], limits: Limits, start: Start, unit: Unit) -> Text {
+  measured = Traverse(legs)
+  write(legs, measured, limits, adjustment.adjust(measured, limits, start), unit)
+}
+
+const widest_limits = Limits { max_gap: lengths.longest, max_share: Share { one_in: 1 } }
+
+type Fifth = Length where 0 < it <= 200_000_000
+type Sides = List<(Bearing, Fifth)> where 3 <= it.size <= 5
+
+test "no gap is over the widest limits, and any deed gets either an area or its offending legs" (
+  sides: Sides,
+  start: Start,
+  unit: Unit,
+) {
+  legs = sides.map(((bearing, distance)) => Leg { bearing, distance })
+  text = report_for(legs, widest_limits, start, unit)
+  expect text.contains("\nArea  ") != text.contains("\n  Leg ")
+}
+
+test "the largest gap can be adjusted from the farthest start" {
+  heading = each("N", "W", "S 45 E")
+  start = Start { north: each(-lengths.longest, lengths.longest), east: -lengths.longest }
+  legs = deed.read_legs("{heading} 999999998\n{heading} 1\n{heading} 1")
+  text = report_for(legs, widest_limits, start, :ft)
+  expect text.contains("Misclosure  1000000000.0000 ft") and text.count("overlaps") == 3
+}
