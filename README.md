@@ -50,28 +50,46 @@ are in feet, or in meters with `--unit m`. With no file, the deed is read from s
 ## Writing a deed
 Each line has a bearing, a space and a distance, and `#` starts a comment. A bearing is N or S, an
 angle of up to 90 degrees, and E or W. Minutes and seconds are optional, and only seconds can have
-a fraction. A due bearing can be just `N`, `East` and so on.
+a fraction. A due bearing can be just `N`, `East` and so on. Save the deed as UTF-8, with LF or
+CR LF line endings.
 
 A deed needs at least 3 legs. Numbers can have 9 decimal places, and the perimeter and the start's
 coordinates can be up to a billion. Every pair of legs is compared, so 10,000 legs take under a
 second, and 100,000 about half a minute.
 
 ## What's proved and what's tested
+Proved, of reading the deed:
+- If a deed is read, each line that isn't blank or a comment has given exactly one leg, in order.
+  Otherwise it's refused by the number of the first line that can't be read. Which lines can be
+  read, and the bearing and distance that they give, is only tested.
+
 Proved, starting from each leg's computed northing and easting:
 - The perimeter and the gap are the sums over all the legs.
 - A deed is refused for its gap exactly when that gap, unrounded, misses either limit. The
   comparison allows 10^-25 for each leg, so that a gap exactly on a limit meets it.
 - The adjusted boundary starts and ends exactly on the starting point.
 - Each corner, and each leg's correction, is what the compass rule gives, to about a billionth.
-- A boundary that's accepted never crosses or touches itself, except where neighboring legs meet.
-  Every pair of legs is checked on each run, and that check is proved to miss no such contact and
-  to list every leg that has one.
+- A deed within its limits is accepted exactly when no two of its adjusted legs touch. With the
+  corners kept to a billionth, legs touch if they come within two billionths, both north-south and
+  east-west. Neighboring legs touch if the far end of either comes that near the other.
+- A rejection lists every leg that touches another and no other leg, once each and in order. Beside
+  each is the first leg that it touches, and whether the two are neighbors.
+- Keeping corners to a billionth never hides a touch. A leg that would cross or touch another with
+  nothing rounded, except where neighbors join, is always listed.
 - The area is the shoelace formula's, over the adjusted corners, and the report only works it out
   for an accepted boundary.
 
 Only tested:
-- Reading the deed and the options, and the sines and cosines that give a leg's northing and easting.
-- That a simple boundary is never rejected, unless its legs come within two billionths of touching.
-- That keeping corners to a billionth never hides a touch.
-- The printed report and the exit codes. test/reference.py compares them with a separate
-  calculation on 500 random deeds.
+- What one line says, including that an unusual line break is refused. Drawn legs are read back in
+  four notations, and 75,000 ways to write an angle are compared with a model.
+- That a leg's northing and easting are within the 10^-25 that's allowed. They're within a tenth of
+  that of an independent 48-place value, for drawn legs and for the longest leg at 2,000 bearings.
+- Reading the options, passing them on, the printed report with its misclosure and precision, and
+  the exit codes. test/reference.py compares every line of the report with a separate calculation
+  to 80 digits, on 1,300 drawn deeds with varied limits, starts and units. Those include exact
+  touches, and gaps that are exactly on a limit or just to either side.
+
+Checked at run time:
+- That the arithmetic never overflows, and each corner stays in range. The proofs are about runs
+  that finish, and a failed check would stop the program with exit code 101. The tests try the
+  longest perimeter and the largest gap, from the farthest start.
