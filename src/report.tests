@@ -2,6 +2,7 @@ import ./bearing { Bearing }
 import ./compass { Start }
 import ./closure { Share }
 import ./deed
+import ./helpers { traverse_of }
 
 fn report_for(legs: [Leg], limits: Limits, start: Start, unit: Unit) -> Text {
   measured = Traverse(legs)
@@ -29,4 +30,16 @@ test "the largest gap can be adjusted from the farthest start" {
   legs = deed.read_legs("{heading} 999999998\n{heading} 1\n{heading} 1")
   text = report_for(legs, widest_limits, start, :ft)
   expect text.contains("Misclosure  1000000000.0000 ft") and text.count("overlaps") == 3
+}
+
+fn misclosure_line(legs: Str) -> Text { summary(traverse_of(legs), widest_limits, :ft).lines()[2] }
+
+test "a misclosure that ends in a half is rounded away from zero" {
+  expect misclosure_line("N 100.12345; E 100; S 100; W 100")
+    == "Misclosure  0.1235 ft (north 0.1235, east 0.0000)"
+}
+
+test "so is a part of it, when slanting legs cancel" {
+  expect misclosure_line("N 20 E 100; E 100; S 20 W 70; S 20 W 30; N 0.00005; W 100")
+    == "Misclosure  0.0001 ft (north 0.0001, east 0.0000)"
 }
