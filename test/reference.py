@@ -5,7 +5,6 @@ import decimal
 import math
 import os
 import random
-import re
 import subprocess
 from decimal import Decimal
 
@@ -64,6 +63,19 @@ def plain(number):
     return f"{Decimal(number).normalize():f}"
 
 
+def rounded(figure, step, rounding):
+    """Rounds a figure, without letting noise decide a tie. Adding 0 drops the sign of -0."""
+    return Decimal(figure).quantize(NOISE).quantize(step, rounding) + 0
+
+
+def shown(figure):
+    return rounded(figure, Decimal("0.0001"), decimal.ROUND_HALF_UP)
+
+
+def kept(point):
+    return Point(*(rounded(part, BILLIONTH, decimal.ROUND_HALF_EVEN) for part in point))
+
+
 def deed_line(azimuth, distance):
     meridian, degrees, minutes, seconds, side = bearing_parts(azimuth)
     return f"{meridian} {degrees}-{minutes}-{plain(seconds)} {side} {plain(distance)}\n"
@@ -114,54 +126,48 @@ def offending_lines(job, sides):
 
 
 def expected_report(job):
-    """Returns the exit code and the lines. In a line, each {} stands for a figure that follows."""
+    """Returns the exit code and the lines, with single spaces between their words."""
     unit = job.unit
     steps = [step_for(*leg) for leg in job.legs]
     gap, perimeter = sum(steps, ORIGIN), sum(distance for _, distance in job.legs)
     least_gap = abs(gap) - NOISE
     lines = [
-        (f"Legs {len(steps)}",),
-        (f"Perimeter {{}} {unit}", perimeter),
-        (f"Misclosure {{}} {unit} (north {{}}, east {{}})", abs(gap), *gap),
-        (f"Precision 1:{int(perimeter / least_gap)}" if least_gap > 0 else "Precision closes exactly",),
-        (f"Limits {plain(job.max_gap)} {unit} and 1:{job.one_in}",),
+        f"Legs {len(steps)}",
+        f"Perimeter {shown(perimeter)} {unit}",
+        f"Misclosure {shown(abs(gap))} {unit} (north {shown(gap.north)}, east {shown(gap.east)})",
+        f"Precision 1:{int(perimeter / least_gap)}" if least_gap > 0 else "Precision closes exactly",
+        f"Limits {plain(job.max_gap)} {unit} and 1:{job.one_in}",
     ]
 
     missed = []
     if least_gap > job.max_gap:
-        shown = plain(least_gap.quantize(BILLIONTH, decimal.ROUND_UP))
-        missed.append((f"The gap of {shown} {unit} is over the limit of {plain(job.max_gap)} {unit}.",))
+        rounded_up = plain(least_gap.quantize(BILLIONTH, decimal.ROUND_UP))
+        missed.append(f"The gap of {rounded_up} {unit} is over the limit of {plain(job.max_gap)} {unit}.")
     if least_gap > perimeter / job.one_in:
-        missed.append((f"The gap is more than 1:{job.one_in} of the perimeter.",))
+        missed.append(f"The gap is more than 1:{job.one_in} of the perimeter.")
     if missed:
-        lines.append(("Not adjusted: the misclosure is too large, so there are no corners or area.",))
+        lines.append("Not adjusted: the misclosure is too large, so there are no corners or area.")
         return 1, lines + missed
 
     corners = [job.start]
     for step, (_, distance) in zip(steps, job.legs):
         corners.append(corners[-1] + step - gap * (distance / perimeter))
-    sides = list(zip(corners, corners[1:]))
-    if offending := [(line,) for line in offending_lines(job, sides)]:
-        lines.append(("Adjustment rejected: the boundary would cross or touch itself, "
-                      "so there are no corners or area.",))
+    if offending := list(offending_lines(job, list(zip(corners, corners[1:])))):
+        lines.append("Adjustment rejected: the boundary would cross or touch itself, "
+                     "so there are no corners or area.")
         return 3, lines + offending
 
-    lines.append(("Adjusted by the compass rule.",))
-    lines.append(("Leg Deed bearing Deed distance Corner north Corner east",))
-    lines.append(("Start {} {}", *job.start))
+    corners = [job.start + kept(corner - job.start) for corner in corners]
+    lines.append("Adjusted by the compass rule.")
+    lines.append("Leg Deed bearing Deed distance Corner north Corner east")
+    lines.append(f"Start {shown(job.start.north)} {shown(job.start.east)}")
     for number, (azimuth, distance) in enumerate(job.legs, 1):
-        lines.append((f"{number} {printed_bearing(azimuth)} {{}} {{}} {{}}", distance, *corners[number]))
-    area = abs(sum(a.cross(b) for a, b in sides)) / 2
+        north, east = corners[number]
+        lines.append(f"{number} {printed_bearing(azimuth)} {shown(distance)} {shown(north)} {shown(east)}")
+    area = abs(sum(a.cross(b) for a, b in zip(corners, corners[1:]))) / 2
     land_unit, land_size = LAND_UNITS[unit]
-    lines.append((f"Area {{}} sq {unit} ({{}} {land_unit})", area, area / land_size))
+    lines.append(f"Area {shown(area)} sq {unit} ({shown(area / land_size)} {land_unit})")
     return 0, lines
-
-
-def matches(printed, wording, *figures):
-    found = re.fullmatch(re.escape(wording).replace(r"\{\}", r"(-?\d+\.\d{4})"), printed)
-    return found and all(
-        abs(Decimal(shown) - figure) < Decimal("0.00006")
-        for shown, figure in zip(found.groups(), figures, strict=True))
 
 
 def check(job):
@@ -178,8 +184,8 @@ def check(job):
     exit_code, lines = expected_report(job)
     context = f"{' '.join(options)}\n{deed}\n{run.stdout}{run.stderr}"
     assert (run.returncode, len(printed)) == (exit_code, len(lines)), f"{lines}\n{context}"
-    for shown, line in zip(printed, lines):
-        assert matches(shown, *line), f"expected {line}\n{context}"
+    for printed_line, line in zip(printed, lines):
+        assert printed_line == line, f"expected {line}\n{context}"
     return exit_code
 
 
@@ -250,6 +256,28 @@ def gap_on_a_limit(rng):
     return placed(rng, legs, gap + rng.choice(nudges) * BILLIONTH, one_in + rng.choice(nudges))
 
 
+def figures_on_a_half(rng):
+    """Draws a hexagon whose figures are often exactly on a half, or a billionth to either side."""
+    def halves(low, high):
+        return rng.randint(low, high) * Decimal("0.00005") + rng.choice([0, 0, 0, 0, -1, 1]) * BILLIONTH
+
+    a, b = rng.choice([(0, 1), (1, 0), (3, 4), (12, 5)])
+    size = halves(1, 2000)
+    width, upper, lower = (halves(10**6, 10**7) for _ in range(3))
+
+    # One slanting side is in two legs, so that the errors in the sines needn't cancel.
+    slant = rng.randint(10 * 3600, 80 * 3600)
+    north, east, south, west = (way * FULL_TURN // 4 for way in range(4))
+    legs = [
+        (north, width + a * size), (slant, upper + lower), (east, width + b * size),
+        (south, width), (slant + south, upper), (slant + south, lower), (west, width),
+    ]
+    turn = rng.choice([north, east, south, west, rng.randrange(FULL_TURN)])
+    legs = [((azimuth + turn) % FULL_TURN, distance) for azimuth, distance in legs]
+    start = Point(halves(-10**7, 10**7), halves(-10**7, 10**7))
+    return Job(legs, rng.choice([0, 2]), 1, start, "ft")
+
+
 def check_many(draw, count, expected_codes):
     rng = random.Random(1)
     exit_codes = collections.Counter(check(draw(rng)) for _ in range(count))
@@ -259,3 +287,4 @@ def check_many(draw, count, expected_codes):
 check_many(rough_polygon, 500, (0, 1, 3))
 check_many(lattice_walk, 500, (0, 3))
 check_many(gap_on_a_limit, 300, (0, 1))
+check_many(figures_on_a_half, 300, (0, 1))
