@@ -85,9 +85,9 @@ Only tested:
 - That a leg's northing and easting are within the 10^-25 that's allowed. They're within a tenth of
   that of an independent 48-place value, for drawn legs and for the longest leg at 2,000 bearings.
 - Reading the options, passing them on, the printed report with its misclosure and precision, and
-  the exit codes. test/reference.py compares every line of the report with a separate calculation
-  to 80 digits, on 1,300 drawn deeds with varied limits, starts and units. Those include exact
-  touches, and gaps that are exactly on a limit or just to either side.
+  the exit codes. test/reference.py compares every digit of the report with a separate calculation
+  to 80 digits, on 1,600 drawn deeds with varied limits, starts and units. Those include exact
+  touches, gaps on a limit and figures on a half, or just to either side.
 
 Checked at run time:
 - That the arithmetic never overflows, and each corner stays in range. The proofs are about runs

@@ -74,7 +74,26 @@ fn squared(n: Integer) -> Integer {
   n.mul(n)
 }
 
-// The misclosure as it's shown. Nothing is decided from these rounded figures.
+// The gap in fine units, ready to be rounded for display.
+pub data ShownGap { length: i128, north: i128, east: i128 }
+
+// Each figure is moved away from zero by the allowance, so that an error in the sines can't stop
+// one that's exactly on a half from being rounded away from zero.
+pub fn shown_gap(traverse: Traverse) -> ShownGap {
+  length = squared_gap(traverse, 1).magnitude.sqrt().to_integer().to_i128()
+    else panic("the gap is no longer than the perimeter")
+  ShownGap {
+    length: away_from_zero(length, allowance(traverse)),
+    north: away_from_zero(traverse.gap.north, allowance(traverse)),
+    east: away_from_zero(traverse.gap.east, allowance(traverse)),
+  }
+}
+
+fn away_from_zero(figure: i128, amount: i128) -> i128 {
+  if figure < 0 { figure - amount } else { figure + amount }
+}
+
+// The misclosure as it's set beside the limits. Nothing is decided from these rounded figures.
 pub data Misclosure {
   length: i128,   // in fine units
   one_in: i128?,  // the perimeter divided by the length, rounded down, or none if there's no gap

@@ -36,13 +36,14 @@ pub fn write(
 
 fn summary(traverse: Traverse, limits: Limits, unit: Unit) -> Text {
   misclosure = closure.misclosure(traverse)
-  direction = "north {fine_text(traverse.gap.north)}, east {fine_text(traverse.gap.east)}"
+  gap = closure.shown_gap(traverse)
+  direction = "north {fine_text(gap.north)}, east {fine_text(gap.east)}"
   precision = if misclosure.one_in is some(parts) { "1:{parts}" } else { "closes exactly" }
   unicode.format_table(
     [
       ["Legs", "{traverse.steps.size}"],
       ["Perimeter", "{length_text(traverse.perimeter)} {unit.name}"],
-      ["Misclosure", "{fine_text(misclosure.length)} {unit.name} ({direction})"],
+      ["Misclosure", "{fine_text(gap.length)} {unit.name} ({direction})"],
       ["Precision", precision],
       ["Limits", "{exact_text(limits.max_gap)} {unit.name} and {limits.max_share}"],
     ],
