@@ -43,3 +43,15 @@ test "so is a part of it, when slanting legs cancel" {
   expect misclosure_line("N 20 E 100; E 100; S 20 W 70; S 20 W 30; N 0.00005; W 100")
     == "Misclosure  0.0001 ft (north 0.0001, east 0.0000)"
 }
+
+test "a gap that's only just over its limit isn't shown as equal to it" {
+  lot = traverse_of("N 0 0 0.000000001 E 100; E 100; S 99.707; W 100")
+  expect over_limits(lot, Limits { ..widest_limits, max_gap: 0.293 }, :ft)
+    .ends_with("The gap of 0.293000001 ft is over the limit of 0.293 ft.\n")
+}
+
+test "a deed that's over a share limit isn't shown as having that precision" {
+  lot = traverse_of("N 30 0 0.000000001 E 100; S 60 E 100; S 30 W 100; N 60 W 100")
+  expect not closure.meets_share(lot, Share { one_in: 825_059_224_989_067 })
+  expect summary(lot, widest_limits, :ft).lines()[3] == "Precision   1:825059224989066"
+}
