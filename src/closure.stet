@@ -100,6 +100,15 @@ pub data Misclosure {
 }
 
 pub fn misclosure(traverse: Traverse) -> Misclosure {
+  // Whoever compares these figures with a limit comes to the same verdict as the program.
+  claim every limit: MaxGap {
+    meets_distance(traverse, limit) == (result.length <= to_fine(limit))
+  }
+
+  claim every limit: Share {
+    meets_share(traverse, limit) != (result.one_in is some(parts) and parts < limit.one_in)
+  }
+
   root = squared_gap(traverse, 1).magnitude.sqrt().to_integer().to_i128()
     else panic("the gap is no longer than the perimeter")
 
