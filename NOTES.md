@@ -16,7 +16,7 @@
 ## Other rules that a user would notice
 - Figures are printed to four decimal places, with halves rounded away from zero. A misclosure that's within 10^-25 per leg of a half counts as one. Everything is decided, and the area is measured, before that rounding. So legs that pass within 0.0001 of each other can look as if they touch in the printed corners.
 - Corners are kept to a billionth, so the area can be off by up to a billionth times the perimeter.
-- The precision 1:N is rounded down. A gap that's over the distance limit is repeated to nine places, rounded up, so that it doesn't look as if it met the limit.
+- The precision 1:N is rounded down, and is the strictest share limit that the deed meets. A gap that's over the distance limit is repeated to nine places, rounded up, so that it doesn't look as if it met the limit.
 - The misclosure's north and east parts run from the starting point to where the last leg ends.
 - Legs are numbered from 1, without counting comments or blank lines. Each offending leg is named once, with the first leg that it meets.
 - Neighboring legs may run straight on, but may not double back along each other, which they do if the far end of either touches the other. So a leg of two billionths or less, or one that the adjustment shrinks to nothing, is an offending leg.

@@ -67,6 +67,8 @@ Proved, starting from each leg's computed northing and easting:
 - The perimeter and the gap are the sums over all the legs.
 - A deed is refused for its gap exactly when that gap, unrounded, misses either limit. The
   comparison allows 10^-25 for each leg, so that a gap exactly on a limit meets it.
+- The precision is the strictest share limit that the deed meets. A gap that's reported as over the
+  distance limit is given as the smallest limit that it would meet.
 - The adjusted boundary starts and ends exactly on the starting point.
 - Each corner, and each leg's correction, is what the compass rule gives, to about a billionth.
 - A deed within its limits is accepted exactly when no two of its adjusted legs touch. With the
@@ -84,12 +86,13 @@ Only tested:
   four notations, and 75,000 ways to write an angle are compared with a model.
 - That a leg's northing and easting are within the 10^-25 that's allowed. They're within a tenth of
   that of an independent 48-place value, for drawn legs and for the longest leg at 2,000 bearings.
-- Reading the options, passing them on, the printed report with its misclosure and precision, and
-  the exit codes. test/reference.py compares every digit of the report with a separate calculation
-  to 80 digits, on 1,600 drawn deeds with varied limits, starts and units. Those include exact
-  touches, gaps on a limit and figures on a half, or just to either side.
+- Reading the options, passing them on, printing the report and rounding its figures, and the exit
+  codes. test/reference.py compares every digit of the report with a separate calculation to 80
+  digits, on 1,600 drawn deeds with varied limits, starts and units. Those include exact touches,
+  and gaps on a limit and figures on a half, or just to either side.
 
 Checked at run time:
 - That the arithmetic never overflows, and each corner stays in range. The proofs are about runs
   that finish, and a failed check would stop the program with exit code 101. The tests try the
   longest perimeter and the largest gap, from the farthest start.
+- That each square root behind the gap and the precision is right.

@@ -1,4 +1,6 @@
 // Measures a traverse's misclosure, and compares it with the user's limits.
+part proofs/closure
+
 import big { Integer }
 import ./lengths { Length, fine_per_billionth, to_fine }
 import ./traverse { Traverse }
@@ -80,8 +82,7 @@ pub data ShownGap { length: i128, north: i128, east: i128 }
 // Each figure is moved away from zero by the allowance, so that an error in the sines can't stop
 // one that's exactly on a half from being rounded away from zero.
 pub fn shown_gap(traverse: Traverse) -> ShownGap {
-  length = squared_gap(traverse, 1).magnitude.sqrt().to_integer().to_i128()
-    else panic("the gap is no longer than the perimeter")
+  length = fine_units(square_root(squared_gap(traverse, 1)))
   ShownGap {
     length: away_from_zero(length, allowance(traverse)),
     north: away_from_zero(traverse.gap.north, allowance(traverse)),
@@ -93,27 +94,66 @@ fn away_from_zero(figure: i128, amount: i128) -> i128 {
   if figure < 0 { figure - amount } else { figure + amount }
 }
 
-// The misclosure as it's set beside the limits. Nothing is decided from these rounded figures.
-pub data Misclosure {
-  length: i128,   // in fine units
-  one_in: i128?,  // the perimeter divided by the length, rounded down, or none if there's no gap
+// Returns the gap less the allowance, rounded up, which is the smallest limit that it meets.
+pub fn rounded_up_gap(traverse: Traverse) -> Length {
+  claim every limit: MaxGap {
+    gap_is_at_most(traverse, limit.units * fine_per_billionth, 1) == (result <= limit)
+  }
+
+  squared_length = squared_gap(traverse, 1)
+  root = square_root(squared_length)
+  length = fine_units(root) + if squared(root).compare(squared_length) < 0 { 1 } else { 0 }
+  proof distance_verdicts(traverse, length)
+  least = max(length - allowance(traverse), 0)
+  billionths = least.div_round(fine_per_billionth, :up) else never
+  prove (billionths - 1) * fine_per_billionth < least <= billionths * fine_per_billionth
+  prove every limit: MaxGap {
+    gap_is_at_most(traverse, limit.units * fine_per_billionth, 1)
+      == (least <= limit.units * fine_per_billionth)
+  }
+
+  Length.units(Int(billionths))
 }
 
-pub fn misclosure(traverse: Traverse) -> Misclosure {
-  // Whoever compares these figures with a limit comes to the same verdict as the program.
-  claim every limit: MaxGap {
-    meets_distance(traverse, limit) == (result.length <= to_fine(limit))
+// Returns the N of the strictest share 1:N that the gap meets, or none if it meets them all.
+pub fn precision(traverse: Traverse) -> Integer? {
+  claim every parts: Parts {
+    gap_is_at_most(traverse, traverse.perimeter.units * fine_per_billionth, parts)
+      != (result is some(strictest) and strictest.value() < parts)
   }
 
-  claim every limit: Share {
-    meets_share(traverse, limit) != (result.one_in is some(parts) and parts < limit.one_in)
+  // This is perimeter / (gap - error), multiplied above and below by gap + error. That moves the
+  // square root above the line, where rounding it down can't change the quotient.
+  perimeter = Integer.from_i128(to_fine(traverse.perimeter))
+  error = Integer.from_i128(allowance(traverse))
+  root = square_root(squared_gap(traverse, 1).mul(squared(perimeter)))
+  above = root.add(perimeter.mul(error))
+  below = squared_gap(traverse, 1).sub(squared(error))
+  proof share_verdicts(traverse, perimeter.value(), error.value(), root.value(), below.value())
+  if below.sign() <= 0 { return none }
+
+  division = above.div_rem_floor(below) else never
+  proof quotient_bounds(
+    above.value(),
+    below.value(),
+    division.quotient.value(),
+    division.remainder.value(),
+  )
+  division.quotient
+}
+
+// Rounds down. The library's root isn't proved, so it's checked here.
+fn square_root(n: Integer) -> Integer {
+  claim result.value() >= 0 and square(result.value()) <= n.value() < square(result.value() + 1)
+
+  root = n.magnitude.sqrt().to_integer()
+  if squared(root).compare(n) > 0 or squared(root.add_int(1)).compare(n) <= 0 {
+    panic("the square root is wrong")
   }
 
-  root = squared_gap(traverse, 1).magnitude.sqrt().to_integer().to_i128()
-    else panic("the gap is no longer than the perimeter")
+  root
+}
 
-  // Taking off the allowance here too keeps the figures on the same side of a limit as the verdict.
-  length = root - allowance(traverse)
-  if length <= 0 { return Misclosure { length: 0, one_in: none } }
-  Misclosure { length, one_in: to_fine(traverse.perimeter) / length }
+fn fine_units(gap: Integer) -> i128 {
+  gap.to_i128() else panic("the gap is no longer than the perimeter")
 }

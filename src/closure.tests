@@ -20,20 +20,20 @@ test "the same holds however the parcel is turned" (angle: Angle) {
   expect meets_distance(lot, 0.1) and not meets_distance(lot, 0.099_999_999)
   expect meets_share(lot, Share { one_in: 10_000 })
     and not meets_share(lot, Share { one_in: 10_001 })
-  expect misclosure(lot).one_in == 10_000
+  expect precision(lot) == Integer.from_int(10_000)
 }
 
 test "a gap that's over by less than any printed digit is still over" {
   // The gap is 0.1 + 5e-18.
   lot = traverse_of("N 300.05; E 200.000000001; S 299.95; W 200")
   expect not meets_distance(lot, 0.1)
-  expect misclosure(lot).length > to_fine(0.1)
+  expect rounded_up_gap(lot) == 0.100_000_001
 }
 
 test "a deed that closes exactly meets a limit of 0" {
   pentagon = traverse_of("N 100; N 72 E 100; S 36 E 100; S 36 W 100; N 72 W 100")
   expect meets_distance(pentagon, 0) and meets_share(pentagon, Share { one_in: Int.max_value() })
-  expect misclosure(pentagon) == Misclosure { length: 0, one_in: none }
+  expect rounded_up_gap(pentagon) == 0 and precision(pentagon) is none
 }
 
 test "a share is written as 1:N" {

@@ -5,7 +5,7 @@ import ./adjustment { Outcome }
 import ./closure { Limits }
 import ./deed { Leg }
 import ./geometry { Point }
-import ./lengths { Length, fine_per_billionth, to_fine }
+import ./lengths { Length, to_fine }
 import ./parcel { Contact, Parcel }
 import ./traverse { Traverse }
 
@@ -35,10 +35,14 @@ pub fn write(
 }
 
 fn summary(traverse: Traverse, limits: Limits, unit: Unit) -> Text {
-  misclosure = closure.misclosure(traverse)
   gap = closure.shown_gap(traverse)
   direction = "north {fine_text(gap.north)}, east {fine_text(gap.east)}"
-  precision = if misclosure.one_in is some(parts) { "1:{parts}" } else { "closes exactly" }
+  precision = if closure.precision(traverse) is some(parts) {
+    "1:{parts}"
+  } else {
+    "closes exactly"
+  }
+
   unicode.format_table(
     [
       ["Legs", "{traverse.steps.size}"],
@@ -52,11 +56,9 @@ fn summary(traverse: Traverse, limits: Limits, unit: Unit) -> Text {
 }
 
 fn over_limits(traverse: Traverse, limits: Limits, unit: Unit) -> Text {
-  misclosure = closure.misclosure(traverse)
   var text = "Not adjusted: the misclosure is too large, so there are no corners or area.\n"
   if not closure.meets_distance(traverse, limits.max_gap) {
-    // This is rounded up, so that a gap that's only just over doesn't look the same as the limit.
-    gap = Length.units(Int(misclosure.length.div_round(fine_per_billionth, :up) else never))
+    gap = closure.rounded_up_gap(traverse)
     text.add(
       "  The gap of {exact_text(gap)} {unit.name} is over the limit of {exact_text(limits.max_gap)} {unit.name}.\n"
     )
