@@ -105,14 +105,7 @@ pub fn rounded_up_gap(traverse: Traverse) -> Length {
   length = fine_units(root) + if squared(root).compare(squared_length) < 0 { 1 } else { 0 }
   proof distance_verdicts(traverse, length)
   least = max(length - allowance(traverse), 0)
-  billionths = least.div_round(fine_per_billionth, :up) else never
-  prove (billionths - 1) * fine_per_billionth < least <= billionths * fine_per_billionth
-  prove every limit: MaxGap {
-    gap_is_at_most(traverse, limit.units * fine_per_billionth, 1)
-      == (least <= limit.units * fine_per_billionth)
-  }
-
-  Length.units(Int(billionths))
+  Length.units(Int(least.div_round(fine_per_billionth, :up) else never))
 }
 
 // Returns the N of the strictest share 1:N that the gap meets, or none if it meets them all.

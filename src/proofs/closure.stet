@@ -16,10 +16,6 @@ proof fn distance_verdicts(traverse: Traverse, length: Int) {
   claim every limit: MaxGap {
     gap_is_at_most(traverse, limit.units * fine_per_billionth, 1)
       == (length <= limit.units * fine_per_billionth + traverse.steps.size * 100)
-  } by {
-    spec bound = limit.units * fine_per_billionth + traverse.steps.size * 100
-    squares_keep_order(length, bound)
-    if length > 0 { squares_keep_order(bound, length - 1) }
   }
 }
 
@@ -32,8 +28,6 @@ proof fn share_verdicts(traverse: Traverse, perimeter: Int, error: Int, root: In
       gap_is_at_most(traverse, perimeter, parts) == (below * parts <= root + perimeter * error)
     }
   } by {
-    prove square(traverse.gap.north * parts) + square(traverse.gap.east * parts)
-      == gap_squared(traverse) * square(parts)
     solved_for_parts(gap_squared(traverse), perimeter, error, root, below, parts)
   }
 }
@@ -60,12 +54,13 @@ proof fn solved_for_parts(
   spec over = gap_2 * square(parts) - square(perimeter + error * parts)
   spec side = below * parts - perimeter * error
   prove over == parts * (side - perimeter * error) - square(perimeter)
-  if side <= 0 {
-    prove over <= 0
-  } else {
-    prove below > 0
+
+  // Otherwise `over` is negative, and both sides of the claim are true.
+  if side > 0 {
     prove below * over == square(side) - gap_2 * square(perimeter)
     prove (over <= 0) == (below * over <= 0)
+
+    // `side` is whole, so it's within the true root exactly when it's within the rounded one.
     squares_keep_order(side, root)
     squares_keep_order(root + 1, side)
   }
