@@ -3,6 +3,7 @@
 ## Open questions about the spec
 - **Does a gap that is exactly on a limit meet it?** I decided that it does. Sines and cosines can't be exact, so the comparison allows 10^-25 of a unit for each leg.
 - **How close is "touching"?** Corners are kept to a billionth of a unit, and rounding could hide a true touch. So legs touch if they come within two billionths of each other, both north-south and east-west.
+- **Must the corners also be simple as they're printed?** Today they needn't be. A notch that stops 0.00004 short of the far side is accepted, though its corners, printed to four places, lie on that side. The alternatives are to reject such a deed, or to print more places.
 - **Should a refused deed still get corners?** I decided that it shouldn't, since they could be taken for adjusted ones. It gets its misclosure and the reason.
 
 ## Rules that must always hold
@@ -14,7 +15,7 @@
 6. A line that can't be read as a leg is refused by its number, and never skipped or guessed at.
 
 ## Other rules that a user would notice
-- Figures are printed to four decimal places, with halves rounded away from zero. A misclosure that's within 10^-25 per leg of a half counts as one. Everything is decided, and the area is measured, before that rounding. So legs that pass within 0.0001 of each other can look as if they touch in the printed corners.
+- Figures are printed to four decimal places, with halves rounded away from zero. A misclosure that's within 10^-25 per leg of a half counts as one. Everything is decided, and the area is measured, before that rounding.
 - Corners are kept to a billionth, so the area can be off by up to a billionth times the perimeter.
 - The precision 1:N is rounded down, and is the strictest share limit that the deed meets. A gap that's over the distance limit is repeated to nine places, rounded up, so that it doesn't look as if it met the limit.
 - The misclosure's north and east parts run from the starting point to where the last leg ends.

@@ -73,13 +73,14 @@ Proved, starting from each leg's computed northing and easting:
 - Each corner, and each leg's correction, is what the compass rule gives, to about a billionth.
 - A deed within its limits is accepted exactly when no two of its adjusted legs touch. With the
   corners kept to a billionth, legs touch if they come within two billionths, both north-south and
-  east-west. Neighboring legs touch if the far end of either comes that near the other.
+  east-west. Neighboring legs touch if the far end of either comes that near the other. The printed
+  corners have only four places, so legs that pass within 0.0001 can look as if they touch there.
 - A rejection lists every leg that touches another and no other leg, once each and in order. Beside
   each is the first leg that it touches, and whether the two are neighbors.
 - Keeping corners to a billionth never hides a touch. A leg that would cross or touch another with
   nothing rounded, except where neighbors join, is always listed.
-- The area is the shoelace formula's, over the adjusted corners, and the report only works it out
-  for an accepted boundary.
+- The area comes from the shoelace formula over the adjusted corners, and the report only works it
+  out for an accepted boundary. Turning that sum into square feet, acres and so on is only tested.
 
 Only tested:
 - What one line says, including that an unusual line break is refused. Drawn legs are read back in
