@@ -4,7 +4,8 @@ import unicode
 import ./bearing { Angle, Bearing, Meridian, Seconds, Side }
 import ./lengths { Distance, Length }
 
-pub data Leg { bearing: Bearing, distance: Distance }
+// `comment` is the rest of the leg's line from its first `#`, or is empty if there's none.
+pub data Leg { bearing: Bearing, distance: Distance, comment: Text = "" }
 
 pub table Mistake | message: Str {
   not_utf8        | "the deed isn't UTF-8 text"
@@ -80,7 +81,7 @@ fn read_line(bytes: [u8]) -> Leg? {
 
   (before_comment, _) = line.cut('#')
   if before_comment.is_blank() { return none }
-  read_leg(before_comment)
+  Leg { ..read_leg(before_comment), comment: unicode.trim(line[before_comment.size..]) }
 }
 
 fn read_leg(line: Str) -> Leg {

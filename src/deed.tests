@@ -11,7 +11,15 @@ test "each notation gives the same leg" {
     distance: 120.5,
   }
 
-  expect read_legs(line) == [expected]
+  comment = if line.has('#') { "# to an iron pin" } else { "" }
+  expect read_legs(line) == [Leg { ..expected, comment }]
+}
+
+test "a leg keeps its comment from the first #, without trailing white space" {
+  comment = each("#", "# to an iron pin", "#to a  stone, #4", "##\tN 5", "# à la borne")
+  space = each("", " \t", "\r", "\u{c}", "\u{a0}", "\u{3000} \u{2028}")
+  legs = read_legs("# Lot 7\nN 1 \t{comment}{space}\r\n# thence\nE 2")
+  expect legs.map(leg => leg.comment) == [comment, ""]
 }
 
 test "minutes and seconds are optional, and so is the angle of a due bearing" {
@@ -24,7 +32,7 @@ test "minutes and seconds are optional, and so is the angle of a due bearing" {
 }
 
 test "a leg reads back as it's printed" (leg: Leg) {
-  expect read_legs("{leg.bearing} {leg.distance}") == [leg]
+  expect read_legs("{leg.bearing} {leg.distance}") == [Leg { ..leg, comment: "" }]
 }
 
 test "a mistyped bearing is refused" {
@@ -72,7 +80,8 @@ test "an unusual line break can't hide a leg in a comment, or join two lines" {
 }
 
 test "a page break or a spare CR at either end of a line is harmless" {
-  expect read_legs("N 1\r\r\n\u{c}\n\u{c}E 2 # a pin\u{2028}\nS 3\r") == read_legs("N 1\nE 2\nS 3")
+  expect read_legs("N 1\r\r\n\u{c}\n\u{c}E 2 # a pin\u{2028}\nS 3\r")
+    == read_legs("N 1\nE 2 # a pin\nS 3")
 }
 
 test "a degree sign in Latin-1 is refused by its line, unless an earlier line is bad" {
@@ -81,7 +90,12 @@ test "a degree sign in Latin-1 is refused by its line, unless an earlier line is
   expect read_legs(concat(["N 0\n\n", latin])) fails BadLine { number: 1, mistake: :bad_distance }
 }
 
-type Notation = spaces | dashes | marks | typeset
+table Notation | comment: Str {
+  spaces       | ""
+  dashes       | ""
+  marks        | "#"
+  typeset      | "# N 1"
+}
 
 // This doesn't use the way that a Bearing prints itself.
 fn written(leg: Leg, notation: Notation) -> Text {
@@ -129,7 +143,11 @@ fn laid_out(lines: [Text], layout: Layout) -> Text {
 }
 
 test "every leg that's written is read once, in order" (lines: List<Line>, layout: Layout) {
-  legs = lines.filter_map(line => if line is :leg(leg, _) { some(leg) } else { none })
+  legs = lines.filter_map(line => {
+    :leg(leg, notation) = line else return none
+    some(Leg { ..leg, comment: notation.comment })
+  })
+
   expect read_legs(laid_out(lines.map(text_of), layout)) == legs
 }
 
