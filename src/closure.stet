@@ -136,7 +136,7 @@ pub fn precision(traverse: Traverse) -> Integer? {
 }
 
 // Rounds down. The library's root isn't proved, so it's checked here.
-fn square_root(n: Integer) -> Integer {
+pub fn square_root(n: Integer) -> Integer {
   claim result.value() >= 0 and square(result.value()) <= n.value() < square(result.value() + 1)
 
   root = n.magnitude.sqrt().to_integer()
