@@ -3,7 +3,7 @@ import big { Integer }
 import ./bearing { Angle, Bearing, Seconds, right_angle }
 import ./closure
 import ./deed { Leg }
-import ./geometry { Segment }
+import ./geometry { Point, Segment }
 import ./lengths { Distance, Length, fine_per_billionth }
 import ./trig
 
@@ -12,8 +12,21 @@ pub type Places = Int where 0 <= it <= 8
 
 pub data Rounding { distance_places: Places, second_places: Places }
 
+// Returns a call for each leg, given the corners that they run between, or none if a leg has none.
+pub fn calls_for(legs: [Leg], corners: [Point], rounding: Rounding) -> List<Leg>? {
+  require corners.size == legs.size + 1
+
+  var calls = List<Leg>()
+  for index, leg in legs {
+    side = Segment { from: corners[index], to: corners[index + 1] }
+    calls.push(try call_for(side, leg.comment, rounding))
+  }
+
+  calls
+}
+
 // Returns none if the distance rounds to one that no deed can have, such as 0.
-pub fn call_for(side: Segment, comment: Str, rounding: Rounding) -> Leg? {
+fn call_for(side: Segment, comment: Str, rounding: Rounding) -> Leg? {
   north = side.to.north - side.from.north
   east = side.to.east - side.from.east
   distance = try Distance.of(rounded_length(north, east, rounding.distance_places))

@@ -1,4 +1,4 @@
-// Words the result. This is the only place where figures are rounded for display.
+// Words the result. This is the only place where the report's figures are rounded for display.
 import big { Integer }
 import unicode
 import ./adjustment { Outcome }
@@ -9,10 +9,11 @@ import ./lengths { Length, to_fine }
 import ./parcel { Contact, Parcel }
 import ./traverse { Traverse }
 
-// `land_size` is how many square units make one `land_unit`.
-pub table Unit | land_unit: Str | land_size: Int {
-  ft           | "acres"        | 43_560
-  m            | "ha"           | 10_000
+// `land_size` is how many square units make one `land_unit`. A description's distances have at
+// least `call_places` decimal places.
+pub table Unit | land_unit: Str | land_size: Int | call_places: Int {
+  ft           | "acres"        | 43_560         | 2
+  m            | "ha"           | 10_000         | 3
 }
 
 pub fn write(
@@ -34,7 +35,22 @@ pub fn write(
   "{summary(traverse, limits, unit)}\n{verdict}"
 }
 
+// Returns just the Misclosure, Precision and Area lines of an accepted deed's report.
+pub fn closure_and_area(traverse: Traverse, found: Parcel, unit: Unit) -> Text {
+  unicode.format_table(closure_rows(traverse, unit), []) + area(found, unit)
+}
+
 fn summary(traverse: Traverse, limits: Limits, unit: Unit) -> Text {
+  var rows: List<List<Text>> = [
+    ["Legs", "{traverse.steps.size}"],
+    ["Perimeter", "{length_text(traverse.perimeter)} {unit.name}"],
+  ]
+  rows.append(closure_rows(traverse, unit))
+  rows.push(["Limits", "{exact_text(limits.max_gap)} {unit.name} and {limits.max_share}"])
+  unicode.format_table(rows, [])
+}
+
+fn closure_rows(traverse: Traverse, unit: Unit) -> List<List<Text>> {
   gap = closure.shown_gap(traverse)
   direction = "north {fine_text(gap.north)}, east {fine_text(gap.east)}"
   precision = if closure.precision(traverse) is some(parts) {
@@ -43,16 +59,7 @@ fn summary(traverse: Traverse, limits: Limits, unit: Unit) -> Text {
     "closes exactly"
   }
 
-  unicode.format_table(
-    [
-      ["Legs", "{traverse.steps.size}"],
-      ["Perimeter", "{length_text(traverse.perimeter)} {unit.name}"],
-      ["Misclosure", "{fine_text(gap.length)} {unit.name} ({direction})"],
-      ["Precision", precision],
-      ["Limits", "{exact_text(limits.max_gap)} {unit.name} and {limits.max_share}"],
-    ],
-    [],
-  )
+  [["Misclosure", "{fine_text(gap.length)} {unit.name} ({direction})"], ["Precision", precision]]
 }
 
 fn over_limits(traverse: Traverse, limits: Limits, unit: Unit) -> Text {
@@ -114,7 +121,7 @@ fn area(found: Parcel, unit: Unit) -> Text {
 
 fn exact_text(length: Length) -> Text { length.text().without_trailing_zeros() }
 
-fn length_text(length: Length) -> Text { fine_text(to_fine(length)) }
+pub fn length_text(length: Length) -> Text { fine_text(to_fine(length)) }
 
 fn fine_text(fine: i128) -> Text {
   rounded_text(Integer.from_i128(fine), Integer.from_i128(to_fine(1)))
