@@ -1,4 +1,4 @@
-// The command: reads a deed from a file or standard input, and prints the report.
+// The command: reads a deed from a file or standard input, and prints the report or a description.
 import cli
 import io
 import system
@@ -6,6 +6,7 @@ import ./adjustment { Outcome }
 import ./closure
 import ./compass
 import ./deed
+import ./description
 import ./report
 import ./traverse { Traverse }
 
@@ -18,6 +19,7 @@ data Options {
   north: compass.StartCoordinate = 0,  // the starting point's northing
   east: compass.StartCoordinate = 0,   // the starting point's easting
   unit: report.Unit = :ft,             // the unit of every distance
+  describe: Bool,                      // print the adjusted legs as a new deed, and no report
 }
 
 Options is cli.Cli {
@@ -32,6 +34,7 @@ table exit_code_for(outcome: Outcome) -> u8 {
 
 const bad_input: u8 = 2
 const output_lost: u8 = 4
+const no_description: u8 = 5
 
 type BadInput { message: Text }
 
@@ -54,6 +57,18 @@ fn main() -> u8 {
   limits = closure.Limits { max_gap: options.max_gap, max_share: options.max_share }
   start = compass.Start { north: options.north, east: options.east }
   outcome = adjustment.adjust(measured, limits, start)
+  if options.describe and outcome is :adjusted(found) {
+    text = description.describe(legs, found, limits, start, options.unit)
+      else return report_error(no_description, "no rounded calls meet the limits and stay simple")
+
+    // Unlike with_stdout, this fails on a closed pipe, so that gets the same exit code.
+    io.write_stdout(text) catch e {
+      return report_error(output_lost, "the description is incomplete: {e}")
+    }
+
+    return 0
+  }
+
   io.with_stdout(add => add(report.write(legs, measured, limits, outcome, options.unit))) catch e {
     return report_error(output_lost, "the report is incomplete: {e}")
   }
