@@ -21,3 +21,20 @@ code=0
 "$PROGRAM" laps --max-gap 0 --max-share 1:1 > out || code=$?
 [ "$code" = 3 ]
 [ "$(grep -c '^  Leg ' out)" = 10000 ]
+
+# Rounding changes neither the square nor the comb, so their descriptions get the same reports.
+for deed in square comb; do
+  "$PROGRAM" $deed --max-gap 0 --max-share 1:1 --describe > described
+  "$PROGRAM" described --max-gap 0 --max-share 1:1 > fed_back
+  "$PROGRAM" $deed --max-gap 0 --max-share 1:1 | cmp - fed_back
+done
+
+# A comb whose notches stop a ten-millionth short of its back. Every rounding is tried, and touches.
+awk 'BEGIN {
+  for (i = 0; i < 2500; i++) print "S 60 E 1\nS 30 W 999.9999999\nS 60 E 1\nN 30 E 999.9999999"
+  print "S 60 E 1\nS 30 W 1000\nN 60 W 5001\nN 30 E 1000"
+}' > thin
+code=0
+"$PROGRAM" thin --max-gap 0 --max-share 1:1 --describe > out 2> err || code=$?
+[ "$code" = 5 ]
+[ ! -s out ]

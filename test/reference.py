@@ -12,6 +12,7 @@ decimal.getcontext().prec = 80
 PI = Decimal("3.1415926535897932384626433832795028841971693993751058209749445923078164062862090")
 NOISE = Decimal("1e-50")  # Figures that are this close are equal.
 BILLIONTH = Decimal("1e-9")
+ALLOWANCE = Decimal("1e-25")  # What NOTES.md takes off the gap for each leg.
 FULL_TURN = 360 * 3600
 LAND_UNITS = {"ft": ("acres", 43560), "m": ("ha", 10000)}
 
@@ -125,12 +126,20 @@ def offending_lines(job, sides):
                 break
 
 
+def adjusted_corners(job, steps):
+    gap, perimeter = sum(steps, ORIGIN), sum(distance for _, distance in job.legs)
+    corners = [job.start]
+    for step, (_, distance) in zip(steps, job.legs):
+        corners.append(corners[-1] + step - gap * (distance / perimeter))
+    return corners
+
+
 def expected_report(job):
     """Returns the exit code and the lines, with single spaces between their words."""
     unit = job.unit
     steps = [step_for(*leg) for leg in job.legs]
     gap, perimeter = sum(steps, ORIGIN), sum(distance for _, distance in job.legs)
-    least_gap = abs(gap) - NOISE
+    least_gap = abs(gap) - len(steps) * ALLOWANCE
     lines = [
         f"Legs {len(steps)}",
         f"Perimeter {shown(perimeter)} {unit}",
@@ -149,9 +158,7 @@ def expected_report(job):
         lines.append("Not adjusted: the misclosure is too large, so there are no corners or area.")
         return 1, lines + missed
 
-    corners = [job.start]
-    for step, (_, distance) in zip(steps, job.legs):
-        corners.append(corners[-1] + step - gap * (distance / perimeter))
+    corners = adjusted_corners(job, steps)
     if offending := list(offending_lines(job, list(zip(corners, corners[1:])))):
         lines.append("Adjustment rejected: the boundary would cross or touch itself, "
                      "so there are no corners or area.")
@@ -170,23 +177,72 @@ def expected_report(job):
     return 0, lines
 
 
-def check(job):
-    """Checks every line of the report for one deed, and returns its exit code."""
+def azimuth_of(side):
+    """Takes a float's answer, and corrects it by the tiny angle that's left over."""
+    guess = Decimal(math.atan2(side.east, side.north)) * FULL_TURN / (2 * PI)
+    direction = step_for(guess, Decimal(1))
+    return guess + direction.cross(side) / direction.dot(side) * FULL_TURN / (2 * PI) + FULL_TURN
+
+
+def expected_description(job):
+    """Returns an accepted deed's extra places and description, or None if it has none."""
+    exact_corners = adjusted_corners(job, [step_for(*leg) for leg in job.legs])
+    corners = [kept(corner - job.start) for corner in exact_corners]
+    exact = [(azimuth_of(b - a), abs(b - a)) for a, b in zip(corners, corners[1:])]
+    for extra in range(5):
+        second = Decimal(10) ** -extra
+        place = second * Decimal({"ft": "0.01", "m": "0.001"}[job.unit])
+        calls = [
+            (rounded(azimuth, second, decimal.ROUND_HALF_UP) % FULL_TURN,
+             rounded(distance, place, decimal.ROUND_HALF_UP))
+            for azimuth, distance in exact
+        ]
+        distances = [distance for _, distance in calls]
+        if min(distances) == 0 or sum(distances) > 10**9:
+            continue
+        exit_code, report = expected_report(job._replace(legs=calls))
+        if exit_code == 0:
+            start = f"north {shown(job.start.north)}, east {shown(job.start.east)}"
+            return extra, [
+                f"# Adjusted by the compass rule, in {job.unit}, from {start}",
+                *(f"{printed_bearing(azimuth)} {distance:f}" for azimuth, distance in calls),
+                f"# {report[2]}", f"# {report[3]}", f"# {report[-1]}",
+            ]
+    return None
+
+
+def expect_output(job, deed, flags, exit_code, lines):
+    """Runs the program with the job's options, and checks its exit code and every line."""
     options = [
         "--max-gap", plain(job.max_gap), "--max-share", f"1:{job.one_in}", "--unit", job.unit,
-        "--north", plain(job.start.north), "--east", plain(job.start.east),
+        "--north", plain(job.start.north), "--east", plain(job.start.east), *flags,
     ]
-    deed = "".join(deed_line(*leg) for leg in job.legs)
     run = subprocess.run(
         [os.environ["PROGRAM"], *options], input=deed, capture_output=True, encoding="utf-8")
     printed = [" ".join(line.split()) for line in run.stdout.splitlines() if line]
 
-    exit_code, lines = expected_report(job)
     context = f"{' '.join(options)}\n{deed}\n{run.stdout}{run.stderr}"
     assert (run.returncode, len(printed)) == (exit_code, len(lines)), f"{lines}\n{context}"
     for printed_line, line in zip(printed, lines):
         assert printed_line == line, f"expected {line}\n{context}"
-    return exit_code
+
+
+def check(job):
+    """Checks the report for one deed, and what --describe gives it. Returns what became of each."""
+    deed = "".join(deed_line(*leg) for leg in job.legs)
+    exit_code, lines = expected_report(job)
+    expect_output(job, deed, [], exit_code, lines)
+    if exit_code != 0:
+        expect_output(job, deed, ["--describe"], exit_code, lines)
+        return [exit_code]
+
+    if description := expected_description(job):
+        extra, lines = description
+        expect_output(job, deed, ["--describe"], 0, lines)
+        return [0, f"{extra} extra"]
+
+    expect_output(job, deed, ["--describe"], 5, [])
+    return [0, "no description"]
 
 
 def placed(rng, legs, max_gap, one_in):
@@ -278,13 +334,28 @@ def figures_on_a_half(rng):
     return Job(legs, rng.choice([0, 2]), 1, start, "ft")
 
 
-def check_many(draw, count, expected_codes):
+def fine_polygon(rng):
+    """Draws a polygon of any size that all but closes, with limits that rounding it may miss."""
+    count, size = rng.randint(3, 7), 10 ** rng.randint(7, 17)
+    points = [
+        step_for(Decimal(at + rng.uniform(0, 0.4)) * FULL_TURN / count,
+                 rng.randint(size // 2, size) * BILLIONTH)
+        for at in range(count)
+    ]
+    sides = [b - a for a, b in zip(points, points[1:] + points[:1])]
+    legs = [(round(azimuth_of(side), 9) % FULL_TURN, round(abs(side), 9)) for side in sides]
+    max_gap = max(size // 10**5, 10**7) // 10 ** rng.randint(0, 5) * BILLIONTH
+    return placed(rng, legs, max_gap, 1)
+
+
+def check_many(draw, count, expected_outcomes):
     rng = random.Random(1)
-    exit_codes = collections.Counter(check(draw(rng)) for _ in range(count))
-    assert all(exit_codes[code] >= 20 for code in expected_codes), exit_codes
+    outcomes = collections.Counter(outcome for _ in range(count) for outcome in check(draw(rng)))
+    assert all(outcomes[outcome] >= 20 for outcome in expected_outcomes), outcomes
 
 
 check_many(rough_polygon, 500, (0, 1, 3))
 check_many(lattice_walk, 500, (0, 3))
 check_many(gap_on_a_limit, 300, (0, 1))
 check_many(figures_on_a_half, 300, (0, 1))
+check_many(fine_polygon, 400, (*(f"{extra} extra" for extra in range(5)), "no description"))
