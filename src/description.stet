@@ -11,12 +11,53 @@ import ./traverse { Traverse }
 
 const most_extra_places = 4
 
+// Returns whether the program would accept these legs.
+pub spec fn is_accepted(legs: [Leg], limits: Limits, start: Start) -> Bool {
+  Traverse(legs) returns measured and adjustment.adjust(measured, limits, start) is :adjusted(_)
+}
+
+pub spec fn works(
+  legs: [Leg],
+  found: Parcel,
+  limits: Limits,
+  start: Start,
+  rounding: Rounding,
+) -> Bool {
+  found.corners.size == legs.size + 1
+    and calls.calls_for(legs, found.corners, rounding) is some(rounded)
+    and is_accepted(rounded, limits, start)
+}
+
 // `found` is the adjusted boundary of `legs`. Returns none if no rounding of it would be accepted.
 pub fn describe(legs: [Leg], found: Parcel, limits: Limits, start: Start, unit: Unit) -> Text? {
   require found.corners.size == legs.size + 1
 
+  // Fed back, it's accepted, and has the figures that are written under it.
+  claim if result is some(text) {
+    deed.read_legs(text) returns read
+      and (Traverse(read) returns measured
+        and (adjustment.adjust(measured, limits, start) is :adjusted(again)
+          and text.ends_with(footer(measured, again, unit))))
+  }
+
+  // It says the rounded calls and nothing else, with the fewest extra places that work.
+  claim if result is some(text) {
+    deed.read_legs(text) returns read and any extra in 0..=4 {
+      calls.are_calls_for(read, legs, found.corners, rounding_with(extra, unit))
+        and every fewer in 0..extra {
+          not works(legs, found, limits, start, rounding_with(fewer, unit))
+        }
+    }
+  }
+
+  claim if result is none {
+    every extra in 0..=4 {
+      not works(legs, found, limits, start, rounding_with(extra, unit))
+    }
+  }
+
   for extra in 0..=most_extra_places {
-    rounding = Rounding { distance_places: unit.call_places + extra, second_places: extra }
+    rounding = rounding_with(extra, unit)
     rounded = calls.calls_for(legs, found.corners, rounding) else continue
     if write_if_accepted(rounded, rounding.distance_places, limits, start, unit) is some(text) {
       return text
@@ -26,6 +67,10 @@ pub fn describe(legs: [Leg], found: Parcel, limits: Limits, start: Start, unit: 
   none
 }
 
+fn rounding_with(extra: Int, unit: Unit) -> Rounding {
+  Rounding { distance_places: unit.call_places + extra, second_places: extra }
+}
+
 fn write_if_accepted(
   rounded: [Leg],
   places: Places,
@@ -33,12 +78,20 @@ fn write_if_accepted(
   start: Start,
   unit: Unit,
 ) -> Text? {
+  claim (result is not none) == is_accepted(rounded, limits, start)
+  claim if result is some(text) { deed.read_legs(text) returns read and read == rounded }
+  claim if result is some(text) {
+    Traverse(rounded) returns measured
+      and adjustment.adjust(measured, limits, start) is :adjusted(again)
+      and text.ends_with(footer(measured, again, unit))
+  }
+
   measured = Traverse(rounded) catch _ { return none }
   :adjusted(found) = adjustment.adjust(measured, limits, start) else return none
 
   var text = heading(start, unit)
   for call in rounded { text.add(call_line(call, places)) }
-  for line in report.closure_and_area(measured, found, unit).lines() { text.add("# {line}\n") }
+  text.add(footer(measured, found, unit))
 
   // It's the text that gets fed back, so it has to say exactly the calls that were just judged.
   read_back = deed.read_legs(text) catch _ { panic("the description can't be read") }
@@ -49,6 +102,10 @@ fn write_if_accepted(
 fn heading(start: Start, unit: Unit) -> Text {
   from = "north {length_text(start.north)}, east {length_text(start.east)}"
   "# Adjusted by the compass rule, in {unit.name}, from {from}\n"
+}
+
+fn footer(measured: Traverse, found: Parcel, unit: Unit) -> Text {
+  report.closure_and_area(measured, found, unit).lines().map(line => "# {line}\n").join("")
 }
 
 fn call_line(call: Leg, places: Places) -> Text {

@@ -50,6 +50,12 @@ fn report_error(exit_code: u8, message: Str) -> u8 {
 }
 
 fn main() -> u8 {
+  // Only a deed that has been accepted is described, and by the same limits and start.
+  claim before description.describe(read, boundary, used_limits, used_start, _) {
+    Traverse(read) returns followed
+      and adjustment.adjust(followed, used_limits, used_start) returned :adjusted(boundary)
+  }
+
   options = cli.read<Options>("traverse") catch e { return cli.report(e) }
   legs = read_deed(options.file) catch e { return report_error(bad_input, e.message) }
   measured = Traverse(legs) catch e { return report_error(bad_input, e.message) }

@@ -5,7 +5,7 @@ spec fn gap_squared(traverse: Traverse) -> Int {
   square(traverse.gap.north) + square(traverse.gap.east)
 }
 
-proof fn squares_keep_order(a: Int, b: Int) {
+pub proof fn squares_keep_order(a: Int, b: Int) {
   require a >= 0, b >= 0
   claim (a <= b) == (square(a) <= square(b))
 }
