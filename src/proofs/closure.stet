@@ -53,6 +53,8 @@ proof fn solved_for_parts(
 
   spec over = gap_2 * square(parts) - square(perimeter + error * parts)
   spec side = below * parts - perimeter * error
+
+  // This puts the difference between the two squares in terms of `side`.
   prove over == parts * (side - perimeter * error) - square(perimeter)
 
   // Otherwise `over` is negative, and both sides of the claim are true.

@@ -8,6 +8,8 @@ proof fn apart_everywhere(a: Segment, b: Segment, spots: Spots) {
   claim not are_within(a, b, spots, clearance)
 
   swapped = Spots { first: spots.second, second: spots.first, whole: spots.whole }
+
+  // If `a` is wholly north or east of `b`, so is each point on it.
   if is_north_or_east_of(a, b) { clear_of_box(a, b, spots) }
 
   // Each test is also made the other way round.
@@ -48,6 +50,8 @@ proof fn clear_of_line(a: Segment, b: Segment, spots: Spots) {
     end = turn(a, b.to)
     margin = (max(rise, -rise) + max(run, -run)) * clearance
     prove along(start, end, spots.second, spots.whole) == run * north - rise * east
+
+    // Each of those two products has its own bound.
     product_is_bounded(run, north, clearance * spots.whole)
 
     // The two bounds add up to the margin.
