@@ -2,7 +2,7 @@
 
 Turns a deed's bearings and distances into parcel corners and area. It reports the misclosure, and
 adjusts it by the compass rule only if the gap meets both of your limits and the adjusted boundary
-never crosses or touches itself.
+never crosses or touches itself. It can also write the adjusted boundary as a new description.
 
 ## Running it
 `stet build` writes the program to tmp/main.
@@ -41,11 +41,33 @@ are in feet, or in meters with `--unit m`. With no file, the deed is read from s
 
 | Exit code | Meaning |
 |-|-|
-| 0 | Adjusted. The corners and the area are printed. |
+| 0 | Adjusted. The corners and the area are printed, or with `--describe`, the description. |
 | 1 | The gap is over a limit. |
 | 2 | The deed or an option can't be read. |
 | 3 | The adjusted boundary would cross or touch itself. The offending legs are named. |
-| 4 | The report couldn't be written. |
+| 4 | The report or the description couldn't be written. |
+| 5 | With `--describe`, no rounded calls meet the limits and stay simple. Nothing is printed but that error. |
+
+## Getting a new description
+Add `--describe`, and an accepted deed gets its adjusted bearings and distances in place of the
+report. A refused deed gets what it would without the option. For the deed above:
+
+```text
+# Adjusted by the compass rule, in ft, from north 5000.0000, east 2000.0000
+N 12°29'52" E 310.27 # to an iron pin
+S 78°15'41" E 205.09
+S 10°05'08" W 297.73
+N 81°34'49" W 218.16
+# Misclosure  0.0080 ft (north 0.0075, east -0.0030)
+# Precision   1:128114
+# Area  64276.5254 sq ft (1.4756 acres)
+```
+
+Each call is rounded by itself, to whole seconds and to two places in feet or three in meters, and
+keeps the comment from its leg's line. Rounding opens the boundary again, so the rounded calls are
+judged as a deed of their own, with the same options. If they wouldn't be accepted, the seconds and
+the distances get the fewest extra places that work, up to four. The last three lines are the
+figures for these calls, and not for the old ones.
 
 ## Writing a deed
 Each line has a bearing, a space and a distance, and `#` starts a comment. A bearing is N or S, an
@@ -55,13 +77,14 @@ CR LF line endings.
 
 A deed needs at least 3 legs. Numbers can have 9 decimal places, and the perimeter and the start's
 coordinates can be up to a billion. Every pair of legs is compared, so 10,000 legs take under a
-second, and 100,000 about half a minute.
+second, and 100,000 about half a minute. `--describe` compares them again for each rounding that it
+tries, so it takes two to six times as long.
 
 ## What's proved and what's tested
 Proved, of reading the deed:
 - If a deed is read, each line that isn't blank or a comment has given exactly one leg, in order.
   Otherwise it's refused by the number of the first line that can't be read. Which lines can be
-  read, and the bearing and distance that they give, is only tested.
+  read, and the bearing, distance and comment that they give, is only tested.
 
 Proved, starting from each leg's computed northing and easting:
 - The perimeter and the gap are the sums over all the legs.
@@ -82,6 +105,17 @@ Proved, starting from each leg's computed northing and easting:
 - The area comes from the shoelace formula over the adjusted corners, and the report only works it
   out for an accepted boundary. Turning that sum into square feet, acres and so on is only tested.
 
+Proved, of a description, starting from the adjusted corners:
+- One is only made for a deed that has been accepted, from that deed's adjusted corners, and is
+  judged by the same limits and start.
+- Its calls are accepted as a deed, and the lines under them are made from their own misclosure,
+  precision and area. That the text says just those calls is checked at run time.
+- It has one call for each leg, in order, with that leg's comment. Each distance is the distance
+  between the leg's corners, rounded with halves up. Each bearing has the right letters, and no more
+  places than it should. That its angle is the nearest one is only tested.
+- It has the fewest extra places that would be accepted, and is only withheld if none of the five
+  roundings would be. That a unit starts from two or three places is only tested.
+
 Only tested:
 - What one line says, including that an unusual line break is refused. Drawn legs are read back in
   four notations, and 75,000 ways to write an angle are compared with a model.
@@ -89,11 +123,16 @@ Only tested:
   that of an independent 48-place value, for drawn legs and for the longest leg at 2,000 bearings.
 - Reading the options, passing them on, printing the report and rounding its figures, and the exit
   codes. test/reference.py compares every digit of the report with a separate calculation to 80
-  digits, on 1,600 drawn deeds with varied limits, starts and units. Those include exact touches,
+  digits, on 2,000 drawn deeds with varied limits, starts and units. Those include exact touches,
   and gaps on a limit and figures on a half, or just to either side.
+- A description's angles and wording, and that its last three lines match the report's. The
+  reference compares every digit of what `--describe` gives those same deeds, which include some for
+  each count of extra places and some that get no description. The longest legs are also tried two
+  billionths to either side of a half.
 
 Checked at run time:
 - That the arithmetic never overflows, and each corner stays in range. The proofs are about runs
   that finish, and a failed check would stop the program with exit code 101. The tests try the
   longest perimeter and the largest gap, from the farthest start.
-- That each square root behind the gap and the precision is right.
+- That each square root behind the gap, the precision and a call's distance is right.
+- That a description reads back as exactly the calls that were judged, before it's printed.
