@@ -49,6 +49,8 @@ proof fn clear_of_line(a: Segment, b: Segment, spots: Spots) {
     start = turn(a, b.from)
     end = turn(a, b.to)
     margin = (max(rise, -rise) + max(run, -run)) * clearance
+
+    // The turn at the spot on `b` depends only on how far that is from the spot on `a`.
     prove along(start, end, spots.second, spots.whole) == run * north - rise * east
 
     // Each of those two products has its own bound.
