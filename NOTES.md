@@ -1,7 +1,8 @@
 # Notes
 
 ## Open questions about the spec
-- **Is a closed pipe a description that "can't be written"?** I decided that it is, so it exits with 4, and says why. The report still ends quietly with 141 there.
+- **Should a deed get a rough area if its rough boundary crosses or touches itself?** The ticket makes no exception, but rule 4 forbids any area for such a boundary, and its lobes could cancel to a figure far too small. I kept rule 4, so it gets its offending legs and no rough area.
+- **What if the last leg already begins on the starting point?** Run to the start, it has no length. I treated it like a leg that the adjustment shrinks to nothing, so it's an offending leg, and there's no rough area.
 
 ## Rules that must always hold
 1. My deed is adjusted only if its gap meets both of my limits, as a distance and as a share of the perimeter. Rounding for display never decides that.
@@ -13,6 +14,8 @@
 7. Any description that I'm given is accepted when I feed it back with the same options, and then has the misclosure, precision and area that are written under it.
 8. A description has one call for each leg of my deed, in order, and each differs from the adjusted leg only by its rounding.
 9. I never get a description of a deed that's over my limits, or that crosses or touches itself.
+10. A rough area never makes a deed pass. One that's over my limits still exits with 1, and gets no corners and no description.
+11. The rough area comes from my deed's own calls, with no correction. It's the same wherever I start, and whichever limit the deed misses.
 
 ## Other rules that a user would notice
 - A gap that's exactly on a limit meets it. Sines and cosines can't be exact, so the comparison allows 10^-25 of a unit for each leg.
@@ -36,3 +39,7 @@
 - A comment on a leg's line stays with its call, after one space, from its first `#` on, without trailing white space of any kind. Comments on lines of their own are dropped, and so are blank lines.
 - If the rounded calls wouldn't be accepted, for any reason, every distance and every bearing's seconds are rounded afresh with one more place. The fewest extra places that work are used, up to four.
 - If four don't work, nothing goes to standard output, standard error says "no rounded calls meet the limits and stay simple", and the exit code is 5. That isn't a refusal of the deed, which still gets its report without `--describe`.
+- If standard output is a closed pipe, a description exits with 4, and says why. A report ends quietly with 141.
+- `--rough-area` only affects a deed that's over a limit, with or without `--describe`. Its rough boundary has the corners that the calls give, kept to a billionth, with the last leg run straight to the start, whatever that leg's own call says.
+- If the rough boundary is simple, the report says "so there are no corners.", and ends with a blank line and the Rough area line, which names the last leg. Its figures have the units, rounding and accuracy of the Area line's.
+- The rough boundary is judged for touches as an adjusted one is. If it isn't simple, the report still says "so there are no corners or area.", and ends with a blank line, a line that begins "No rough area:" and the offending legs. The last leg is shown there as "run to the start", in place of its call. The exit code is still 1.
