@@ -20,6 +20,7 @@ data Options {
   east: compass.StartCoordinate = 0,   // the starting point's easting
   unit: report.Unit = :ft,             // the unit of every distance
   describe: Bool,                      // print the adjusted legs as a new deed, and no report
+  rough_area: Bool,                    // give an unadjusted area if the gap is over a limit
 }
 
 Options is cli.Cli {
@@ -75,7 +76,8 @@ fn main() -> u8 {
     return 0
   }
 
-  io.with_stdout(add => add(report.write(legs, measured, limits, outcome, options.unit))) catch e {
+  text = report.write(legs, measured, limits, outcome, options.unit, options.rough_area)
+  io.with_stdout(add => add(text)) catch e {
     return report_error(output_lost, "the report is incomplete: {e}")
   }
 

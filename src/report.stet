@@ -7,6 +7,7 @@ import ./deed { Leg }
 import ./geometry { Point }
 import ./lengths { Length, to_fine }
 import ./parcel { Contact, Parcel }
+import ./rough
 import ./traverse { Traverse }
 
 // `land_size` is how many square units make one `land_unit`. A description's distances have at
@@ -22,10 +23,21 @@ pub fn write(
   limits: Limits,
   outcome: Outcome,
   unit: Unit,
+  wants_rough_area: Bool = false,
 ) -> Text {
   claim if outcome is not :adjusted(_) { area never called }
+  claim if outcome is not :adjusted(_) { corners never called }
+
+  // The only other area is the rough one, for a deed that's over a limit, and only if it's wanted.
+  claim before area_figures(measured, _) {
+    outcome == :adjusted(measured)
+      or (outcome is :over_limits
+        and wants_rough_area
+        and rough.boundary(traverse) == :simple(measured))
+  }
 
   verdict = match outcome {
+    :over_limits if wants_rough_area => with_rough_area(legs, traverse, limits, unit)
     :over_limits => over_limits(traverse, limits, unit)
     :not_simple(contacts) => not_simple(legs, contacts, unit)
     :adjusted(found) =>
@@ -62,8 +74,13 @@ fn closure_rows(traverse: Traverse, unit: Unit) -> List<List<Text>> {
   [["Misclosure", "{fine_text(gap.length)} {unit.name} ({direction})"], ["Precision", precision]]
 }
 
-fn over_limits(traverse: Traverse, limits: Limits, unit: Unit) -> Text {
-  var text = "Not adjusted: the misclosure is too large, so there are no corners or area.\n"
+fn over_limits(
+  traverse: Traverse,
+  limits: Limits,
+  unit: Unit,
+  withheld: Str = "corners or area",
+) -> Text {
+  var text = "Not adjusted: the misclosure is too large, so there are no {withheld}.\n"
   if not closure.meets_distance(traverse, limits.max_gap) {
     gap = closure.rounded_up_gap(traverse)
     text.add(
@@ -78,16 +95,43 @@ fn over_limits(traverse: Traverse, limits: Limits, unit: Unit) -> Text {
   text
 }
 
+fn with_rough_area(legs: [Leg], traverse: Traverse, limits: Limits, unit: Unit) -> Text {
+  closing = "with leg {legs.size} run to the start"
+  match rough.boundary(traverse) {
+    :simple(found) => {
+      refusal = over_limits(traverse, limits, unit, withheld: "corners")
+      "{refusal}\nRough area  {area_figures(found, unit)}, unadjusted, {closing}\n"
+    }
+    :not_simple(contacts) => {
+      var text = over_limits(traverse, limits, unit)
+      text.add("\nNo rough area: {closing}, the unadjusted boundary would cross or touch itself.\n")
+      for contact in contacts {
+        is_last = contact.leg == legs.size - 1
+        call = if is_last { "run to the start" } else { call_text(legs[contact.leg], unit) }
+        text.add(contact_line(contact, call))
+      }
+
+      text
+    }
+  }
+}
+
 fn not_simple(legs: [Leg], contacts: [Contact], unit: Unit) -> Text {
   var text = "Adjustment rejected: the boundary would cross or touch itself, so there are no corners or area.\n"
   for contact in contacts {
-    leg = legs[contact.leg]
-    description = "{leg.bearing} {exact_text(leg.distance)} {unit.name}"
-    verb = if contact.are_neighbors { "overlaps" } else { "crosses or touches" }
-    text.add("  Leg {contact.leg + 1} ({description}) {verb} leg {contact.other + 1}.\n")
+    text.add(contact_line(contact, call_text(legs[contact.leg], unit)))
   }
 
   text
+}
+
+fn contact_line(contact: Contact, call: Str) -> Text {
+  verb = if contact.are_neighbors { "overlaps" } else { "crosses or touches" }
+  "  Leg {contact.leg + 1} ({call}) {verb} leg {contact.other + 1}.\n"
+}
+
+fn call_text(leg: Leg, unit: Unit) -> Text {
+  "{leg.bearing} {exact_text(leg.distance)} {unit.name}"
 }
 
 // Lists each leg as the deed gives it, with the adjusted corner where it ends.
@@ -110,13 +154,15 @@ fn point_cells(point: Point) -> List<Text> {
   [length_text(Length.units(point.north)), length_text(Length.units(point.east))]
 }
 
-fn area(found: Parcel, unit: Unit) -> Text {
+fn area(found: Parcel, unit: Unit) -> Text { "Area  {area_figures(found, unit)}\n" }
+
+fn area_figures(found: Parcel, unit: Unit) -> Text {
   double_area = found.double_area()
   one: Length = 1
   two_square_units = Integer.from_int(2 * one.units * one.units)
   square_units = rounded_text(double_area, two_square_units)
   land_units = rounded_text(double_area, two_square_units.mul_int(unit.land_size))
-  "Area  {square_units} sq {unit.name} ({land_units} {unit.land_unit})\n"
+  "{square_units} sq {unit.name} ({land_units} {unit.land_unit})"
 }
 
 fn exact_text(length: Length) -> Text { length.text().without_trailing_zeros() }
