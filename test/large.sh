@@ -38,3 +38,23 @@ code=0
 "$PROGRAM" thin --max-gap 0 --max-share 1:1 --describe > out 2> err || code=$?
 [ "$code" = 5 ]
 [ ! -s out ]
+
+# With a wrong last call, the comb gets a rough area, and the laps get none.
+rough_report() {
+  code=0
+  { sed '$d' "$1"; echo 'N 7'; } |
+    "$PROGRAM" --max-gap 0 --max-share 1:1 --north 1000000000 --rough-area > out || code=$?
+  [ "$code" = 1 ]
+}
+
+rough_report comb
+grep -q '^Rough area  2505000.0000 sq ft .* leg 10003 run to the start$' out
+
+rough_report laps
+[ "$(grep -c '^Rough area' out)" = 0 ]
+[ "$(grep -c '^  Leg ' out)" = 10000 ]
+
+# The calls add up to the longest perimeter, and running the last leg to the start goes beyond it.
+printf 'N 500000000\nE 499999993\nS 1\n' > triangle
+rough_report triangle
+grep -q '^Rough area  124999998250000000.0000 sq ft' out

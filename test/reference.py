@@ -2,6 +2,7 @@
 """Compares the built program, $PROGRAM, with a textbook calculation to 80 digits, on random deeds."""
 import collections
 import decimal
+import functools
 import math
 import os
 import random
@@ -43,6 +44,7 @@ class Point(collections.namedtuple("Point", "north east")):
 ORIGIN = Point(Decimal(0), Decimal(0))
 
 
+@functools.lru_cache
 def step_for(azimuth, distance):
     """Adds up the series for distance * e^(i * azimuth)."""
     radians = 2 * PI * azimuth / FULL_TURN
@@ -117,11 +119,13 @@ def contact(sides, i, j):
     return "crosses or touches" if touches or (straddles(a, b) and straddles(b, a)) else None
 
 
-def offending_lines(job, sides):
+def offending_lines(job, sides, last_call=None):
     for i, (azimuth, distance) in enumerate(job.legs):
         for j in range(len(sides)):
             if j != i and (verb := contact(sides, i, j)):
                 leg = f"{printed_bearing(azimuth)} {plain(distance)} {job.unit}"
+                if last_call and i == len(sides) - 1:
+                    leg = last_call
                 yield f"Leg {i + 1} ({leg}) {verb} leg {j + 1}."
                 break
 
@@ -132,6 +136,12 @@ def adjusted_corners(job, steps):
     for step, (_, distance) in zip(steps, job.legs):
         corners.append(corners[-1] + step - gap * (distance / perimeter))
     return corners
+
+
+def area_figures(corners, unit):
+    area = abs(sum(a.cross(b) for a, b in zip(corners, corners[1:]))) / 2
+    land_unit, land_size = LAND_UNITS[unit]
+    return f"{shown(area)} sq {unit} ({shown(area / land_size)} {land_unit})"
 
 
 def expected_report(job):
@@ -171,10 +181,27 @@ def expected_report(job):
     for number, (azimuth, distance) in enumerate(job.legs, 1):
         north, east = corners[number]
         lines.append(f"{number} {printed_bearing(azimuth)} {shown(distance)} {shown(north)} {shown(east)}")
-    area = abs(sum(a.cross(b) for a, b in zip(corners, corners[1:]))) / 2
-    land_unit, land_size = LAND_UNITS[unit]
-    lines.append(f"Area {shown(area)} sq {unit} ({shown(area / land_size)} {land_unit})")
+    lines.append(f"Area {area_figures(corners, unit)}")
     return 0, lines
+
+
+def with_rough_area(job, refusal):
+    """Returns what --rough-area makes of the lines for a deed that's over its limits."""
+    corners = [job.start]
+    for leg in job.legs[:-1]:
+        corners.append(corners[-1] + step_for(*leg))
+    corners.append(job.start)
+
+    closing = f"with leg {len(job.legs)} run to the start"
+    if offending := list(offending_lines(job, list(zip(corners, corners[1:])), "run to the start")):
+        reason = f"No rough area: {closing}, the unadjusted boundary would cross or touch itself."
+        return "no rough area", [*refusal, reason, *offending]
+
+    corners = [job.start + kept(corner - job.start) for corner in corners]
+    return "rough area", [
+        *(line.replace("no corners or area.", "no corners.") for line in refusal),
+        f"Rough area {area_figures(corners, job.unit)}, unadjusted, {closing}",
+    ]
 
 
 def azimuth_of(side):
@@ -228,13 +255,16 @@ def expect_output(job, deed, flags, exit_code, lines):
 
 
 def check(job):
-    """Checks the report for one deed, and what --describe gives it. Returns what became of each."""
+    """Checks one deed's report, and what --rough-area and --describe give it. Returns the outcomes."""
     deed = "".join(deed_line(*leg) for leg in job.legs)
     exit_code, lines = expected_report(job)
     expect_output(job, deed, [], exit_code, lines)
+    rough, rough_lines = with_rough_area(job, lines) if exit_code == 1 else ("unchanged", lines)
+    expect_output(job, deed, ["--rough-area"], exit_code, rough_lines)
     if exit_code != 0:
         expect_output(job, deed, ["--describe"], exit_code, lines)
-        return [exit_code]
+        expect_output(job, deed, ["--describe", "--rough-area"], exit_code, rough_lines)
+        return [exit_code, rough]
 
     if description := expected_description(job):
         extra, lines = description
@@ -297,6 +327,13 @@ def lattice_walk(rng):
     return placed(rng, turned(rng, legs), 0, rng.choice([1, 2**63 - 1]))
 
 
+def stray_last_leg(rng):
+    """Draws a lattice walk whose last call is wrong, or that has a call too many."""
+    job = lattice_walk(rng)
+    stray = (rng.randrange(FULL_TURN), rng.randint(1, 10**12) * BILLIONTH)
+    return job._replace(legs=(job.legs[:-1] if rng.random() < 0.9 else job.legs) + [stray])
+
+
 def gap_on_a_limit(rng):
     """Draws a rectangle whose gap is exactly on each limit, or the least step to either side."""
     a, b, c = rng.choice([(0, 1, 1), (3, 4, 5), (12, 5, 13), (8, 15, 17)])
@@ -354,8 +391,9 @@ def check_many(draw, count, expected_outcomes):
     assert all(outcomes[outcome] >= 20 for outcome in expected_outcomes), outcomes
 
 
-check_many(rough_polygon, 500, (0, 1, 3))
+check_many(rough_polygon, 500, (0, 1, 3, "rough area", "no rough area"))
 check_many(lattice_walk, 500, (0, 3))
+check_many(stray_last_leg, 300, ("rough area", "no rough area"))
 check_many(gap_on_a_limit, 300, (0, 1))
 check_many(figures_on_a_half, 300, (0, 1))
 check_many(fine_polygon, 400, (*(f"{extra} extra" for extra in range(5)), "no description"))
