@@ -57,6 +57,12 @@ fn main() -> u8 {
       and adjustment.adjust(followed, used_limits, used_start) returned :adjusted(boundary)
   }
 
+  // So a deed that's over its limits isn't described, and it never passes, whatever the options.
+  // This leaves out `describe`, whose trial roundings may be over the limits too.
+  claim if description.describe never called and adjustment.adjust returned :over_limits {
+    result == 1 or result == output_lost
+  }
+
   options = cli.read<Options>("traverse") catch e { return cli.report(e) }
   legs = read_deed(options.file) catch e { return report_error(bad_input, e.message) }
   measured = Traverse(legs) catch e { return report_error(bad_input, e.message) }

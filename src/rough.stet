@@ -4,6 +4,7 @@ import ./geometry { Point }
 import ./lengths { fine_per_billionth }
 import ./parcel { Contact, Parcel }
 import ./traverse { Traverse }
+import ./unrounded
 
 pub type Boundary = simple(Parcel) | not_simple(List<Contact>)
 
@@ -15,7 +16,16 @@ pub fn boundary(traverse: Traverse) -> Boundary {
       and parcel.lists_touches(contacts, unadjusted_corners(traverse))
   }
 
-  found = Parcel(unadjusted_corners(traverse)) catch e { return :not_simple(e.contacts) }
+  // A leg that would cross or touch another if no corner were rounded is always named.
+  claim every index in 0..traverse.steps.size {
+    if unrounded.rough_leg_offends(traverse, index) {
+      result is :not_simple(contacts) and contacts.any(contact => contact.leg == index)
+    }
+  }
+
+  corners = unadjusted_corners(traverse)
+  proof unrounded.no_rough_touch_is_hidden(traverse, corners)
+  found = Parcel(corners) catch e { return :not_simple(e.contacts) }
 
   :simple(found)
 }
@@ -39,7 +49,12 @@ fn unadjusted_corners(traverse: Traverse) -> List<Point> {
   claim every count in 0..traverse.steps.size { is_reached(traverse, count, result[count]) }
 
   var corners = List<Point>(), north: i128 = 0, east: i128 = 0
-  for step in traverse.steps {
+  for at, step in traverse.steps {
+    invariant north == traverse.steps[..at].sum(done => done.offset.north)
+    invariant east == traverse.steps[..at].sum(done => done.offset.east)
+    invariant corners.size == at
+    invariant every count, corner in corners { is_reached(traverse, count, corner) }
+
     // Each corner comes from the running totals, so that it's rounded just once.
     corners.push(Point { north: to_billionths(north), east: to_billionths(east) })
     north += step.offset.north

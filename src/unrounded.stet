@@ -44,19 +44,24 @@ pub spec fn coincide(a: ExactLeg, b: ExactLeg, spots: Spots) -> Bool {
       == along(b.from.east, b.to.east, spots.second, spots.whole)
 }
 
-// Returns whether two legs share the point at `spots`, and that isn't the corner between them.
-pub spec fn share_point(traverse: Traverse, start: Start, i: Int, j: Int, spots: Spots) -> Bool {
-  count = traverse.steps.size
+// Legs `i` and `j` of `count` are `a` and `b`. Returns whether they share the point at `spots`, and
+// that isn't the corner between them.
+pub spec fn legs_share(a: ExactLeg, b: ExactLeg, count: Int, i: Int, j: Int, spots: Spots) -> Bool {
   0 <= i < count
     and 0 <= j < count
     and i != j
-    and coincide(exact_leg(traverse, start, i), exact_leg(traverse, start, j), spots)
+    and coincide(a, b, spots)
     and not ((j == i + 1 or (i == count - 1 and j == 0))
       and spots.first == spots.whole
       and spots.second == 0)
     and not ((i == j + 1 or (j == count - 1 and i == 0))
       and spots.first == 0
       and spots.second == spots.whole)
+}
+
+pub spec fn share_point(traverse: Traverse, start: Start, i: Int, j: Int, spots: Spots) -> Bool {
+  (a, b) = (exact_leg(traverse, start, i), exact_leg(traverse, start, j))
+  legs_share(a, b, traverse.steps.size, i, j, spots)
 }
 
 pub spec fn offends(traverse: Traverse, start: Start, index: Int) -> Bool {
@@ -83,6 +88,58 @@ pub proof fn no_touch_is_hidden(traverse: Traverse, start: Start, corners: [Poin
     }
   } by {
     kept_legs_touch(traverse, start, corners, i, j, spots)
+  }
+}
+
+// Returns where the first `count` calls lead, in fine units. The last leg ends on the start.
+pub spec fn rough_corner(traverse: Traverse, count: Int) -> ExactPoint {
+  if not (0 < count < traverse.steps.size) { return ExactPoint { north: 0, east: 0 } }
+  ExactPoint {
+    north: traverse.steps[..count].sum(step => step.offset.north),
+    east: traverse.steps[..count].sum(step => step.offset.east),
+  }
+}
+
+pub spec fn rough_leg(traverse: Traverse, index: Int) -> ExactLeg {
+  ExactLeg { from: rough_corner(traverse, index), to: rough_corner(traverse, index + 1) }
+}
+
+pub spec fn share_rough_point(traverse: Traverse, i: Int, j: Int, spots: Spots) -> Bool {
+  legs_share(rough_leg(traverse, i), rough_leg(traverse, j), traverse.steps.size, i, j, spots)
+}
+
+pub spec fn rough_leg_offends(traverse: Traverse, index: Int) -> Bool {
+  any other in 0..traverse.steps.size {
+    any spots: Spots { share_rough_point(traverse, index, other, spots) }
+  }
+}
+
+pub proof fn no_rough_touch_is_hidden(traverse: Traverse, corners: [Point]) {
+  require corners.size == traverse.steps.size + 1
+  require every count, corner in corners {
+    is_kept_as(rough_corner(traverse, count), corner, fine_per_billionth)
+  }
+
+  claim every index in 0..traverse.steps.size {
+    if rough_leg_offends(traverse, index) { parcel.touches_any(corners, index) }
+  }
+
+  prove every i in 0..traverse.steps.size {
+    every j in 0..traverse.steps.size {
+      every spots: Spots {
+        if share_rough_point(traverse, i, j, spots) { parcel.touch(corners, i, j) }
+      }
+    }
+  } by {
+    kept_pair_touches(
+      rough_leg(traverse, i),
+      rough_leg(traverse, j),
+      corners,
+      fine_per_billionth,
+      i,
+      j,
+      spots,
+    )
   }
 }
 
@@ -114,15 +171,34 @@ proof fn kept_legs_touch(
   prove exact_corner(traverse, start, traverse.steps.size) == exact_corner(traverse, start, 0)
 
   (exact_a, exact_b) = (exact_leg(traverse, start, i), exact_leg(traverse, start, j))
+  kept_pair_touches(exact_a, exact_b, corners, scale_of(traverse), i, j, spots)
+}
+
+proof fn kept_pair_touches(
+  exact_a: ExactLeg,
+  exact_b: ExactLeg,
+  corners: [Point],
+  scale: Int,
+  i: Int,
+  j: Int,
+  spots: Spots,
+) {
+  require legs_share(exact_a, exact_b, corners.size - 1, i, j, spots)
+  require leg_is_kept_as(exact_a, Segment { from: corners[i], to: corners[i + 1] }, scale)
+  require leg_is_kept_as(exact_b, Segment { from: corners[j], to: corners[j + 1] }, scale)
+  require if parcel.follows(corners, i, j) { exact_a.to == exact_b.from }
+  require if parcel.follows(corners, j, i) { exact_b.to == exact_a.from }
+  claim parcel.touch(corners, i, j)
+
   a = Segment { from: corners[i], to: corners[i + 1] }
   b = Segment { from: corners[j], to: corners[j + 1] }
   if parcel.follows(corners, i, j) {
-    kept_neighbors_double_back(exact_a, exact_b, a, b, scale_of(traverse), spots)
+    kept_neighbors_double_back(exact_a, exact_b, a, b, scale, spots)
   } else if parcel.follows(corners, j, i) {
     swapped = Spots { first: spots.second, second: spots.first, whole: spots.whole }
-    kept_neighbors_double_back(exact_b, exact_a, b, a, scale_of(traverse), swapped)
+    kept_neighbors_double_back(exact_b, exact_a, b, a, scale, swapped)
   } else {
-    kept_legs_meet(exact_a, exact_b, a, b, scale_of(traverse), spots)
+    kept_legs_meet(exact_a, exact_b, a, b, scale, spots)
   }
 }
 
