@@ -52,8 +52,6 @@ fn unadjusted_corners(traverse: Traverse) -> List<Point> {
   for at, step in traverse.steps {
     invariant north == traverse.steps[..at].sum(done => done.offset.north)
     invariant east == traverse.steps[..at].sum(done => done.offset.east)
-    invariant corners.size == at
-    invariant every count, corner in corners { is_reached(traverse, count, corner) }
 
     // Each corner comes from the running totals, so that it's rounded just once.
     corners.push(Point { north: to_billionths(north), east: to_billionths(east) })

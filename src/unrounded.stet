@@ -168,6 +168,7 @@ proof fn kept_legs_touch(
 
   claim parcel.touch(corners, i, j)
 
+  // The unrounded boundary closes too, so its last leg joins its first.
   prove exact_corner(traverse, start, traverse.steps.size) == exact_corner(traverse, start, 0)
 
   (exact_a, exact_b) = (exact_leg(traverse, start, i), exact_leg(traverse, start, j))
