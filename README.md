@@ -2,7 +2,8 @@
 
 Turns a deed's bearings and distances into parcel corners and area. It reports the misclosure, and
 adjusts it by the compass rule only if the gap meets both of your limits and the adjusted boundary
-never crosses or touches itself. It can also write the adjusted boundary as a new description.
+never crosses or touches itself. It can also write the adjusted boundary as a new description, and
+give a rough area for a deed that's over your limits.
 
 ## Running it
 `stet build` writes the program to tmp/main.
@@ -42,7 +43,7 @@ are in feet, or in meters with `--unit m`. With no file, the deed is read from s
 | Exit code | Meaning |
 |-|-|
 | 0 | Adjusted. The corners and the area are printed, or with `--describe`, the description. |
-| 1 | The gap is over a limit. |
+| 1 | The gap is over a limit, even if a rough area is given. |
 | 2 | The deed or an option can't be read. |
 | 3 | The adjusted boundary would cross or touch itself. The offending legs are named. |
 | 4 | The report or the description couldn't be written. |
@@ -69,6 +70,29 @@ judged as a deed of their own, with the same options. If they wouldn't be accept
 the distances get the fewest extra places that work, up to four. The last three lines are the
 figures for these calls, and not for the old ones.
 
+## Getting a rough area
+Add `--rough-area`, and the report of a deed that's over either limit ends with an unadjusted area.
+It still exits with 1, and gets no corners or description. Any other deed gets what it would without
+the option. For the deed above, with 297.75 mistyped as 279.75:
+
+```text
+Not adjusted: the misclosure is too large, so there are no corners.
+  The gap of 17.9438178 ft is over the limit of 0.25 ft.
+  The gap is more than 1:5000 of the perimeter.
+
+Rough area  62319.5551 sq ft (1.4307 acres), unadjusted, with leg 4 run to the start
+```
+
+The corners are taken just as the calls give them, and the last leg is run straight to the start,
+whatever its own call says. If that boundary would cross or touch itself, you get its offending legs
+and no area. That includes a last leg that already begins on the start, since it's left no length.
+
+```text
+No rough area: with leg 4 run to the start, the unadjusted boundary would cross or touch itself.
+  Leg 2 (N 90°00'00" E 100 ft) crosses or touches leg 4.
+  Leg 4 (run to the start) crosses or touches leg 2.
+```
+
 ## Writing a deed
 Each line has a bearing, a space and a distance, and `#` starts a comment. A bearing is N or S, an
 angle of up to 90 degrees, and E or W. Minutes and seconds are optional, and only seconds can have
@@ -78,7 +102,8 @@ CR LF line endings.
 A deed needs at least 3 legs. Numbers can have 9 decimal places, and the perimeter and the start's
 coordinates can be up to a billion. Every pair of legs is compared, so 10,000 legs take under a
 second, and 100,000 about half a minute. `--describe` compares them again for each rounding that it
-tries, so it takes up to six times as long.
+tries, so it takes up to six times as long. A deed that's over your limits only has its legs compared
+with `--rough-area`.
 
 ## What's proved and what's tested
 Proved, of reading the deed:
@@ -102,8 +127,8 @@ Proved, starting from each leg's computed northing and easting:
   each is the first leg that it touches, and whether the two are neighbors.
 - Keeping corners to a billionth never hides a touch. A leg that would cross or touch another with
   nothing rounded, except where neighbors join, is always listed.
-- The area comes from the shoelace formula over the adjusted corners, and the report only works it
-  out for an accepted boundary. Turning that sum into square feet, acres and so on is only tested.
+- The area comes from the shoelace formula over the adjusted corners, and the report only gives that
+  area for an accepted boundary. Turning that sum into square feet, acres and so on is only tested.
 
 Proved, of a description, starting from the adjusted corners:
 - One is only made for a deed that has been accepted, from that deed's adjusted corners, and is
@@ -116,6 +141,16 @@ Proved, of a description, starting from the adjusted corners:
 - It has the fewest extra places that would be accepted, and is only withheld if none of the five
   roundings would be. That a unit starts from two or three places is only tested.
 
+Proved, of a rough area, starting from each leg's computed northing and easting:
+- Each corner is where the calls before it lead, to the nearest billionth and with no correction,
+  and the last leg ends on the start. The start and the limits play no part in them.
+- That boundary counts as simple exactly when no two of its legs touch. Its offending legs are
+  listed as an adjusted boundary's are, and keeping corners to a billionth never hides a touch.
+- The report only measures it if it's simple, the deed is over a limit and you asked. The area comes
+  from the same shoelace formula. That the line then appears, and its wording, is only tested.
+- A deed that's over a limit gets no table of corners and no description. It exits with 1, or with 4
+  if its report can't be written. The 141 for a closed pipe is only tested.
+
 Only tested:
 - What one line says, including that an unusual line break is refused. Drawn legs are read back in
   four notations, and 75,000 ways to write an angle are compared with a model.
@@ -123,12 +158,14 @@ Only tested:
   that of an independent 48-place value, for drawn legs and for the longest leg at 2,000 bearings.
 - Reading the options, passing them on, printing the report and rounding its figures, and the exit
   codes. test/reference.py compares every digit of the report with a separate calculation to 80
-  digits, on 2,000 drawn deeds with varied limits, starts and units. Those include exact touches,
+  digits, on 2,300 drawn deeds with varied limits, starts and units. Those include exact touches,
   and gaps on a limit and figures on a half, or just to either side.
 - A description's angles and wording, and that its last three lines match the report's. The
   reference compares every digit of what `--describe` gives those same deeds, which include some for
   each count of extra places and some that get no description. The longest legs are also tried two
   billionths to either side of a half.
+- What `--rough-area` prints, and that it changes nothing for other deeds. The reference compares
+  every digit on those same deeds, which include rough boundaries that touch themselves exactly.
 
 Checked at run time:
 - That the arithmetic never overflows, and each corner stays in range. The proofs are about runs
