@@ -102,8 +102,8 @@ CR LF line endings.
 A deed needs at least 3 legs. Numbers can have 9 decimal places, and the perimeter and the start's
 coordinates can be up to a billion. Every pair of legs is compared, so 10,000 legs take under a
 second, and 100,000 about half a minute. `--describe` compares them again for each rounding that it
-tries, so it takes up to six times as long. A deed that's over your limits only has its legs compared
-with `--rough-area`.
+tries, so it takes up to six times as long. A deed that's over your limits only has its legs
+compared with `--rough-area`.
 
 ## What's proved and what's tested
 Proved, of reading the deed:
