@@ -106,17 +106,21 @@ tries, so it takes up to six times as long. A deed that's over your limits only 
 compared with `--rough-area`.
 
 ## What's proved and what's tested
+The proofs are about what the program works out and decides. Two jobs are only tested, and the rules
+below rely on them. One is turning each bearing and distance into a northing and an easting. The
+other is printing the answers, which includes working out the figures on the Misclosure line.
+
 Proved, of reading the deed:
 - If a deed is read, each line that isn't blank or a comment has given exactly one leg, in order.
-  Otherwise it's refused by the number of the first line that can't be read. Which lines can be
-  read, and the bearing, distance and comment that they give, is only tested.
+  If any line can't be read, the deed is refused by the number of the first such line. Which lines
+  can be read, and the bearing, distance and comment that they give, is only tested.
 
-Proved, starting from each leg's computed northing and easting:
+Proved, of the adjustment:
 - The perimeter and the gap are the sums over all the legs.
 - A deed is refused for its gap exactly when that gap, unrounded, misses either limit. The
   comparison allows 10^-25 for each leg, so that a gap exactly on a limit meets it.
 - The precision is the strictest share limit that the deed meets. A gap that's reported as over the
-  distance limit is given as the smallest limit that it would meet.
+  distance limit is rounded up to the smallest limit that it would meet.
 - The adjusted boundary starts and ends exactly on the starting point.
 - Each corner, and each leg's correction, is what the compass rule gives, to about a billionth.
 - A deed within its limits is accepted exactly when no two of its adjusted legs touch. With the
@@ -125,29 +129,29 @@ Proved, starting from each leg's computed northing and easting:
   corners have only four places, so legs that pass within 0.0001 can look as if they touch there.
 - A rejection lists every leg that touches another and no other leg, once each and in order. Beside
   each is the first leg that it touches, and whether the two are neighbors.
-- Keeping corners to a billionth never hides a touch. A leg that would cross or touch another with
-  nothing rounded, except where neighbors join, is always listed.
+- Keeping corners to a billionth never hides a touch. If a deed is within its limits, any leg that
+  would cross or touch another with nothing rounded is listed. Neighbors may meet at their corner.
 - The area comes from the shoelace formula over the adjusted corners, and the report only gives that
   area for an accepted boundary. Turning that sum into square feet, acres and so on is only tested.
 
-Proved, of a description, starting from the adjusted corners:
+Proved, of a description:
 - One is only made for a deed that has been accepted, from that deed's adjusted corners, and is
   judged by the same limits and start.
-- Its calls are accepted as a deed, and the lines under them are made from their own misclosure,
-  precision and area. That the text says just those calls is checked at run time.
+- Its calls are accepted as a deed. That the text says just those calls is checked at run time.
+  That the three lines under them give those calls' misclosure, precision and area is only tested.
 - It has one call for each leg, in order, with that leg's comment. Each distance is the distance
-  between the leg's corners, rounded with halves up. Each bearing has the right letters, and no more
-  places than it should. That its angle is the nearest one is only tested.
-- It has the fewest extra places that would be accepted, and is only withheld if none of the five
-  roundings would be. That a unit starts from two or three places is only tested.
+  between the leg's corners, rounded with halves up. Each bearing has the right letters. That its
+  angle is right, to the nearest second or finer, is only tested.
+- It uses the first of five roundings that would be accepted, and is only withheld if none would be.
+  How many places each rounding keeps, in the distances and in the seconds, is only tested.
 
-Proved, of a rough area, starting from each leg's computed northing and easting:
+Proved, of a rough area:
 - Each corner is where the calls before it lead, to the nearest billionth and with no correction,
   and the last leg ends on the start. The start and the limits play no part in them.
 - That boundary counts as simple exactly when no two of its legs touch. Its offending legs are
   listed as an adjusted boundary's are, and keeping corners to a billionth never hides a touch.
-- The report only measures it if it's simple, the deed is over a limit and you asked. The area comes
-  from the same shoelace formula. That the line then appears, and its wording, is only tested.
+- A rough area is only given if that boundary is simple, the deed is over a limit and you asked. It
+  comes from the same shoelace formula. That you always get one in that case is only tested.
 - A deed that's over a limit gets no table of corners and no description. It exits with 1, or with 4
   if its report can't be written. The 141 for a closed pipe is only tested.
 
@@ -156,8 +160,8 @@ Only tested:
   four notations, and 75,000 ways to write an angle are compared with a model.
 - That a leg's northing and easting are within the 10^-25 that's allowed. They're within a tenth of
   that of an independent 48-place value, for drawn legs and for the longest leg at 2,000 bearings.
-- Reading the options, passing them on, printing the report and rounding its figures, and the exit
-  codes. test/reference.py compares every digit of the report with a separate calculation to 80
+- Reading the options, passing them on, printing the report and rounding its figures, and the other
+  exit codes. test/reference.py compares every digit of the report with a separate calculation to 80
   digits, on 2,300 drawn deeds with varied limits, starts and units. Those include exact touches,
   and gaps on a limit and figures on a half, or just to either side.
 - A description's angles and wording, and that its last three lines match the report's. The
