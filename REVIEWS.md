@@ -43,3 +43,49 @@ limits are `--max-gap 0.1 --max-share 1:5000`, and a comma stands for a new line
 7. **A huge deed takes minutes.** The thin comb in test/large.sh, made 100,000 legs long, took 39 s
    for its report, and 3 min 53 s with `--describe`. At 10,000 legs the report took 0.6 s. I don't
    count it as a bug, since no real deed is that long.
+
+## 2027-01-06, of 1036c00
+**No bug found.** This second review looked where the one above didn't.
+
+### What I tried
+- 1,000 lots of 3 to 40 legs, each begun at another corner, walked backward, mirrored and turned.
+  The verdict, perimeter, misclosure and precision never changed, and the area held to its last place.
+- The same lots, described over and over until a description repeated. Each was accepted.
+- 1,000 lots with a call out to a monument and straight back. Every verdict matched a separate check
+  of the adjusted corners for crossings.
+- 314 characters, among them all the first 256 and every kind of space, in ten places on a line, with
+  `--describe`. Each description read back as itself. Also 37 ways to write or mistype a leg, and
+  runs of ten million spaces, zeros or blank lines, which each took under a second.
+- Input typed at a terminal, sent a byte at a time, from a named or non-blocking pipe, or ended by a
+  hangup or a signal. Output to a slow non-blocking pipe, past a file size limit, or added to the
+  deed's own file. About 25 odd file names and paths, and 28 odd or repeated options.
+
+### For the owner to decide
+None of these breaks SPEC.md, README.md or NOTES.md, but they could hurt a user. The limits are
+`--max-gap 0.1 --max-share 1:5000`, and a comma stands for a new line.
+
+1. **A leg that the deed retraces exactly can be accepted.** `N 100, E 50, N 20, S 20, E 50, S 100,
+   W 100` runs out 20 ft and straight back, and is rejected. So it is with `W 99.99`. With `W 100.01`
+   it gets corners and an area with no warning, since the adjustment opens the spike by 0.0009 ft.
+   Of the 1,000 lots with such a spike, 476 were accepted. A tie line from a point of commencement
+   and back passes in the same way: `N 45 E 50, N 100, E 100, S 100, W 99.99, S 45 W 50`. SPEC.md only
+   asks that the adjusted boundary be simple. Should a deed whose own calls double back get a warning?
+2. **The rough area depends on which corner the deed begins at.** `N 100, E 100, S 110, W 100` gets
+   10,500 sq ft, and `W 100, N 100, E 100, S 110` gets 10,000. That follows from running the last leg
+   to the start. So rule 11's "the same wherever I start" holds for `--north` and `--east`, and not
+   for the choice of first leg. Is that what was meant?
+3. **One wrong letter can put a rough area far out.** `N 20 E 300, S 70 E 200, S 20 W 300, N 70 W 200`
+   encloses 60,000 sq ft. With `S 20 E 300` it gets a rough area of 81,907, with only the misclosure
+   and the precision of 1:4 as hints. In the drawn lots, one swapped E or W gave from 21% to 134% of
+   the true area. Should a very poor closure get a warning on that line, or no rough area?
+4. **A limit that's given twice takes its last value, with no warning.** Add `--max-gap 1 --max-share
+   1:100` after the limits above, as might happen with a shell alias, and `N 100, E 100, S 100, W 100.5`
+   is adjusted. The report shows the limits that were used, but a description doesn't. Should a
+   repeated option be refused?
+5. **Describing a description changes its calls again.** With `--max-gap 0.25`, `S 12 31 54 E 129.69,
+   N 77 43 34 W 108.95, N 37 8 13 E 129.74` gets a last bearing of N 37°08'06" E. Fed back with
+   `--describe`, that becomes 03", and then 01". About half of the drawn lots changed in this way, and
+   all settled within seven rounds. Should README.md say to describe only the original deed?
+6. **A bearing with its parts run together can be read as degrees.** `N 0030 E 100`, meant as 0°30',
+   is read as N 30° E, though `N 4530 E 100` would be over 90 and refused. Such a deed is unlikely to
+   close, but nothing points to the line. Should degrees of more than two digits be refused?
