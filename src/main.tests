@@ -516,3 +516,85 @@ test "a rough boundary that isn't simple gets its offending legs, and no area" w
       == CommandResult { exit_code: 1, stdout: expected }
   })
 }
+
+test "a leg that's retraced is rejected, though the adjustment would open it" with scenarios {
+  written = "N 100\nE 50\nN 20\nS 20\nE 50\nS 100\nW 100.01\n"
+  expected = """
+    Legs        7
+    Perimeter   440.0100 ft
+    Misclosure  0.0100 ft (north 0.0000, east -0.0100)
+    Precision   1:44001
+    Limits      0.1 ft and 1:5000
+
+    Adjustment rejected: the boundary would cross or touch itself, so there are no corners or area.
+      Leg 3 (N 00°00'00" E 20 ft) overlaps leg 4.
+      Leg 4 (S 00°00'00" E 20 ft) overlaps leg 3.
+
+    """
+  with_tool(() => {
+    expect run_command("--max-gap 0.1 --max-share 1:5000", input: written)
+      == CommandResult { exit_code: 3, stdout: expected }
+  })
+}
+
+test "a tie out and back can't lengthen the perimeter until a deed passes" with scenarios {
+  written = "N 45 E 50\nN 100\nE 100\nS 100\nW 99.91\nS 45 W 50\n"
+  expected = """
+    Legs        6
+    Perimeter   499.9100 ft
+    Misclosure  0.0900 ft (north 0.0000, east 0.0900)
+    Precision   1:5554
+    Limits      0.1 ft and 1:5000
+
+    Adjustment rejected: the boundary would cross or touch itself, so there are no corners or area.
+      Leg 1 (N 45°00'00" E 50 ft) overlaps leg 6.
+      Leg 6 (S 45°00'00" W 50 ft) overlaps leg 1.
+
+    """
+  with_tool(() => {
+    expect run_command("--max-gap 0.1 --max-share 1:5000 --describe", input: written)
+      == CommandResult { exit_code: 3, stdout: expected }
+  })
+}
+
+test "opposite calls overlap, whatever their letters and distances" with scenarios {
+  written = "N 100\nE 50\nN 0 W 20\nS 0 W 15\nE 50\nS 105\nW 100.01\n"
+  expected = """
+    Legs        7
+    Perimeter   440.0100 ft
+    Misclosure  0.0100 ft (north 0.0000, east -0.0100)
+    Precision   1:44001
+    Limits      0.1 ft and 1:5000
+
+    Adjustment rejected: the boundary would cross or touch itself, so there are no corners or area.
+      Leg 3 (N 00°00'00" W 20 ft) overlaps leg 4.
+      Leg 4 (S 00°00'00" W 15 ft) overlaps leg 3.
+
+    """
+  with_tool(() => {
+    expect run_command("--max-gap 0.1 --max-share 1:5000", input: written)
+      == CommandResult { exit_code: 3, stdout: expected }
+  })
+}
+
+test "a description gets another place if neighboring calls would be opposite" with scenarios {
+  written = "N 100\nE 50.004\nN 0 0 0.3 E 20\nS 0 0 0.3 E 20\nE 50.004\nS 100\nW 100.008\n"
+  expected = """
+    # Adjusted by the compass rule, in ft, from north 0.0000, east 0.0000
+    N 00°00'00" E 100.000
+    N 90°00'00" E 50.004
+    N 00°00'00.3" E 20.000
+    S 00°00'00.3" E 20.000
+    N 90°00'00" E 50.004
+    S 00°00'00" E 100.000
+    N 90°00'00" W 100.008
+    # Misclosure  0.0001 ft (north 0.0000, east 0.0001)
+    # Precision   1:7563317
+    # Area  10000.8032 sq ft (0.2296 acres)
+
+    """
+  with_tool(() => {
+    expect run_command("--max-gap 0.1 --max-share 1:5000 --describe", input: written)
+      == CommandResult { stdout: expected }
+  })
+}
