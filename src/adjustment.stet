@@ -1,6 +1,8 @@
 // Decides what becomes of a traverse.
+import ./bearing
 import ./closure { Limits }
 import ./compass { Start }
+import ./deed { Leg }
 import ./parcel { Contact, Parcel }
 import ./traverse { Traverse }
 import ./unrounded
@@ -37,4 +39,21 @@ pub fn adjust(traverse: Traverse, limits: Limits, start: Start) -> Outcome {
   found = Parcel(corners) catch e { return :not_simple(e.contacts) }
 
   :adjusted(found)
+}
+
+// Returns whether any call is exactly opposite the next. The first call comes after the last.
+pub spec fn has_opposite_neighbors(legs: [Leg]) -> Bool {
+  any at, leg in legs {
+    bearing.differ_by_half_turn(
+      leg.bearing,
+      legs[if at == legs.size - 1 { 0 } else { at + 1 }].bearing,
+    )
+  }
+}
+
+// No limits, start or correction can get corners for a deed that doubles back.
+pub proof fn doubling_back_never_passes(legs: [Leg], limits: Limits, start: Start) {
+  claim if has_opposite_neighbors(legs) and Traverse(legs) returns measured {
+    adjust(measured, limits, start) is not :adjusted(_)
+  }
 }

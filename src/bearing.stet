@@ -19,6 +19,24 @@ pub table Side | letter: Str | sign: Int {
 
 pub data Bearing { meridian: Meridian, angle: Angle, side: Side }
 
+// In billionths of a second.
+const half_turn = 180 * 3600 * 1_000_000_000
+
+// Returns the turn from north, in billionths of a second. It's negative toward the west.
+pub spec fn azimuth(heading: Bearing) -> Int {
+  turn = if heading.meridian is :north {
+    heading.angle.units
+  } else {
+    half_turn - heading.angle.units
+  }
+
+  if heading.side is :east { turn } else { -turn }
+}
+
+pub spec fn differ_by_half_turn(a: Bearing, b: Bearing) -> Bool {
+  azimuth(a) - azimuth(b) == half_turn or azimuth(b) - azimuth(a) == half_turn
+}
+
 pub Bearing is Shown {
   fn text(self) -> Text {
     whole = @angle.to_int(:down)

@@ -40,6 +40,11 @@ pub fn describe(legs: [Leg], found: Parcel, limits: Limits, start: Start, unit: 
           and text.ends_with(footer(measured, again, unit))))
   }
 
+  // Rounding never leaves it with a call that's exactly opposite the next.
+  claim if result is some(text) {
+    deed.read_legs(text) returns read and not adjustment.has_opposite_neighbors(read)
+  }
+
   // It says the rounded calls and nothing else, with the fewest extra places that work.
   claim if result is some(text) {
     deed.read_legs(text) returns read and any extra in 0..=4 {

@@ -107,25 +107,26 @@ def straddles(line, other):
     return min(turns) < -NOISE and max(turns) > NOISE
 
 
-def contact(sides, i, j):
+def contact(sides, i, j, are_opposite):
     """Returns the report's words for how leg i meets leg j, or None if it doesn't."""
     for first, second in ((i, j), (j, i)):
         if (first + 1) % len(sides) == second:
             a, b = sides[first], sides[second]
-            return "overlaps" if lies_on(a[0], b) or lies_on(b[1], a) else None
+            return "overlaps" if are_opposite or lies_on(a[0], b) or lies_on(b[1], a) else None
 
     a, b = sides[i], sides[j]
     touches = any(lies_on(end, b) for end in a) or any(lies_on(end, a) for end in b)
     return "crosses or touches" if touches or (straddles(a, b) and straddles(b, a)) else None
 
 
-def offending_lines(job, sides, last_call=None):
+def offending_lines(job, sides, is_rough=False):
     for i, (azimuth, distance) in enumerate(job.legs):
-        for j in range(len(sides)):
-            if j != i and (verb := contact(sides, i, j)):
+        for j, (other_azimuth, _) in enumerate(job.legs):
+            are_opposite = not is_rough and abs(azimuth - other_azimuth) == FULL_TURN // 2
+            if j != i and (verb := contact(sides, i, j, are_opposite)):
                 leg = f"{printed_bearing(azimuth)} {plain(distance)} {job.unit}"
-                if last_call and i == len(sides) - 1:
-                    leg = last_call
+                if is_rough and i == len(sides) - 1:
+                    leg = "run to the start"
                 yield f"Leg {i + 1} ({leg}) {verb} leg {j + 1}."
                 break
 
@@ -193,7 +194,7 @@ def with_rough_area(job, refusal):
     corners.append(job.start)
 
     closing = f"with leg {len(job.legs)} run to the start"
-    if offending := list(offending_lines(job, list(zip(corners, corners[1:])), "run to the start")):
+    if offending := list(offending_lines(job, list(zip(corners, corners[1:])), is_rough=True)):
         reason = f"No rough area: {closing}, the unadjusted boundary would cross or touch itself."
         return "no rough area", [*refusal, reason, *offending]
 
@@ -334,6 +335,20 @@ def stray_last_leg(rng):
     return job._replace(legs=(job.legs[:-1] if rng.random() < 0.9 else job.legs) + [stray])
 
 
+def out_and_back(rng):
+    """Draws a rectangle with a small gap, and a spike whose calls are opposite, or nearly so."""
+    def measured(distance):
+        return distance + Decimal(rng.randint(1, 99)) / 1000
+
+    sizes = [rng.randint(50, 500), rng.randint(50, 500)]
+    legs = [(way * FULL_TURN // 4, measured(sizes[way % 2])) for way in range(4)]
+    out, length = rng.randrange(8) * FULL_TURN // 8, rng.randint(10, 300)
+    back = out + FULL_TURN // 2 + rng.choice([0, 0, -1, 1]) * Decimal("0.3")
+    at = rng.randrange(4)
+    legs[at:at] = [(out, measured(length)), (back, measured(length))]
+    return placed(rng, turned(rng, legs), rng.choice([0, 1, 1]), 1)
+
+
 def gap_on_a_limit(rng):
     """Draws a rectangle whose gap is exactly on each limit, or the least step to either side."""
     a, b, c = rng.choice([(0, 1, 1), (3, 4, 5), (12, 5, 13), (8, 15, 17)])
@@ -394,6 +409,7 @@ def check_many(draw, count, expected_outcomes):
 check_many(rough_polygon, 500, (0, 1, 3, "rough area", "no rough area"))
 check_many(lattice_walk, 500, (0, 3))
 check_many(stray_last_leg, 300, ("rough area", "no rough area"))
+check_many(out_and_back, 500, (0, 3, "rough area", "no rough area"))
 check_many(gap_on_a_limit, 300, (0, 1))
 check_many(figures_on_a_half, 300, (0, 1))
 check_many(fine_polygon, 400, (*(f"{extra} extra" for extra in range(5)), "no description"))
