@@ -16,6 +16,7 @@
 9. I never get a description of a deed that's over my limits, or that crosses or touches itself.
 10. A rough area never makes a deed pass. One that's over my limits still exits with 1, and gets no corners and no description.
 11. The rough area comes from my deed's own calls, with no correction. It's the same wherever I start, and whichever limit the deed misses.
+12. I never get corners or a description for a deed with exactly opposite neighboring calls, and no description has such a pair.
 
 ## Other rules that a user would notice
 - A gap that's exactly on a limit meets it. Sines and cosines can't be exact, so the comparison allows 10^-25 of a unit for each leg.
@@ -28,6 +29,7 @@
 - The misclosure's north and east parts run from the starting point to where the last leg ends.
 - Legs are numbered from 1, without counting comments or blank lines. Each offending leg is named once, with the first leg that it meets.
 - Neighboring legs may run straight on, but may not double back along each other, which they do if the far end of either touches the other. So a leg of two billionths or less, or one that the adjustment shrinks to nothing, is an offending leg.
+- Neighboring legs whose deed bearings are exactly opposite overlap, whatever their distances and however the adjustment moves them, so in these rules the boundary touches itself. The last and first legs are neighbors, and only direction counts, so `N 0 W` is opposite `S 0 W`. A description's rounded calls are judged the same way.
 - Lines end with LF or CR LF. Any other line break that has text on both sides, such as a lone CR or a form feed, is refused, even in a comment, since it could hide a leg.
 - Decimal degrees are refused, since many calculators write 45°30' as 45.30.
 - A distance has to be above 0, with no sign, exponent, comma or unit.
@@ -42,4 +44,4 @@
 - If standard output is a closed pipe, a description exits with 4, and says why. A report ends quietly with 141.
 - `--rough-area` only affects a deed that's over a limit, with or without `--describe`. Its rough boundary has the corners that the calls give, kept to a billionth, with the last leg run straight to the start, whatever that leg's own call says.
 - If the rough boundary is simple, the report says "so there are no corners.", and ends with a blank line and the Rough area line, which names the last leg. Its figures have the units, rounding and accuracy of the Area line's.
-- The rough boundary is judged for touches as an adjusted one is. If it isn't simple, the report still says "so there are no corners or area.", and ends with a blank line, a line that begins "No rough area:" and the offending legs. The last leg is shown there as "run to the start", in place of its call. The exit code is still 1.
+- The rough boundary is judged for touches as an adjusted one is, but by its corners alone, and not by the deed's bearings. If it isn't simple, the report still says "so there are no corners or area.", and ends with a blank line, a line that begins "No rough area:" and the offending legs. The last leg is shown there as "run to the start", in place of its call. The exit code is still 1.

@@ -40,6 +40,9 @@ Area  64276.5396 sq ft (1.4756 acres)
 Both limits are required. The start is at 0, 0 unless you give `--north` and `--east`. Distances
 are in feet, or in meters with `--unit m`. With no file, the deed is read from standard input.
 
+Neighboring legs whose deed bearings are exactly opposite always overlap, however the adjustment
+moves them. The last and first legs are neighbors, so leave out a tie to the starting point.
+
 | Exit code | Meaning |
 |-|-|
 | 0 | Adjusted. The corners and the area are printed, or with `--describe`, the description. |
@@ -127,6 +130,7 @@ Proved, of the adjustment:
   corners kept to a billionth, legs touch if they come within two billionths, both north-south and
   east-west. Neighboring legs touch if the far end of either comes that near the other. The printed
   corners have only four places, so legs that pass within 0.0001 can look as if they touch there.
+  Neighbors also touch if their deed bearings are exactly opposite, so such a deed is never accepted.
 - A rejection lists every leg that touches another and no other leg, once each and in order. Beside
   each is the first leg that it touches, and whether the two are neighbors.
 - Keeping corners to a billionth never hides a touch. If a deed is within its limits, any leg that
@@ -139,6 +143,7 @@ Proved, of a description:
   judged by the same limits and start.
 - Its calls are accepted as a deed. That the text says just those calls is checked at run time.
   That the three lines under them give those calls' misclosure, precision and area is only tested.
+- No call is exactly opposite the next, and the last isn't opposite the first.
 - It has one call for each leg, in order, with that leg's comment. Each distance is the distance
   between the leg's corners, rounded with halves up. Each bearing has the right letters. That its
   angle is right, to the nearest second or finer, is only tested.
@@ -148,8 +153,9 @@ Proved, of a description:
 Proved, of a rough area:
 - Each corner is where the calls before it lead, to the nearest billionth and with no correction,
   and the last leg ends on the start. The start and the limits play no part in them.
-- That boundary counts as simple exactly when no two of its legs touch. Its offending legs are
-  listed as an adjusted boundary's are, and keeping corners to a billionth never hides a touch.
+- That boundary counts as simple exactly when no two of its legs touch, going by its corners and not
+  the deed's bearings. Its offending legs are listed as an adjusted boundary's are, and keeping
+  corners to a billionth never hides a touch.
 - A rough area is only given if that boundary is simple, the deed is over a limit and you asked. It
   comes from the same shoelace formula. That you always get one in that case is only tested.
 - A deed that's over a limit gets no table of corners and no description. It exits with 1, or with 4
@@ -162,8 +168,8 @@ Only tested:
   that of an independent 48-place value, for drawn legs and for the longest leg at 2,000 bearings.
 - Reading the options, passing them on, printing the report and rounding its figures, and the other
   exit codes. test/reference.py compares every digit of the report with a separate calculation to 80
-  digits, on 2,300 drawn deeds with varied limits, starts and units. Those include exact touches,
-  and gaps on a limit and figures on a half, or just to either side.
+  digits, on 2,800 drawn deeds with varied limits, starts and units. Those include exact touches,
+  and opposite calls, gaps on a limit and figures on a half, or just to either side.
 - A description's angles and wording, and that its last three lines match the report's. The
   reference compares every digit of what `--describe` gives those same deeds, which include some for
   each count of extra places and some that get no description. The longest legs are also tried two

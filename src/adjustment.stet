@@ -14,13 +14,18 @@ pub fn adjust(traverse: Traverse, limits: Limits, start: Start) -> Outcome {
     == not (closure.meets_distance(traverse, limits.max_gap)
       and closure.meets_share(traverse, limits.max_share))
   claim if result is not :over_limits {
-    (result is :adjusted(_)) == parcel.is_simple(compass.adjusted_corners(traverse, start))
+    (result is :adjusted(_))
+      == parcel.is_simple(compass.adjusted_corners(traverse, start), traverse.bearings())
   }
 
   claim if result is :adjusted(found) { found.corners == compass.adjusted_corners(traverse, start) }
   claim if result is :not_simple(contacts) {
     parcel.names_offenders(contacts, compass.adjusted_corners(traverse, start))
-      and parcel.lists_touches(contacts, compass.adjusted_corners(traverse, start))
+      and parcel.lists_touches(
+        contacts,
+        compass.adjusted_corners(traverse, start),
+        traverse.bearings(),
+      )
   }
 
   // A leg that would cross or touch another if no corner were rounded is always named.
@@ -31,12 +36,20 @@ pub fn adjust(traverse: Traverse, limits: Limits, start: Start) -> Outcome {
     }
   }
 
+  // No leg of an accepted deed has a bearing that's exactly opposite the next leg's.
+  claim every at, step in traverse.steps {
+    next = if at == traverse.steps.size - 1 { 0 } else { at + 1 }
+    if bearing.differ_by_half_turn(step.bearing, traverse.steps[next].bearing) {
+      result is not :adjusted(_)
+    }
+  }
+
   if not closure.meets_distance(traverse, limits.max_gap) { return :over_limits }
   if not closure.meets_share(traverse, limits.max_share) { return :over_limits }
 
   corners = compass.adjusted_corners(traverse, start)
   proof unrounded.no_touch_is_hidden(traverse, start, corners)
-  found = Parcel(corners) catch e { return :not_simple(e.contacts) }
+  found = Parcel(corners, traverse.bearings()) catch e { return :not_simple(e.contacts) }
 
   :adjusted(found)
 }
@@ -44,10 +57,8 @@ pub fn adjust(traverse: Traverse, limits: Limits, start: Start) -> Outcome {
 // Returns whether any call is exactly opposite the next. The first call comes after the last.
 pub spec fn has_opposite_neighbors(legs: [Leg]) -> Bool {
   any at, leg in legs {
-    bearing.differ_by_half_turn(
-      leg.bearing,
-      legs[if at == legs.size - 1 { 0 } else { at + 1 }].bearing,
-    )
+    next = if at == legs.size - 1 { 0 } else { at + 1 }
+    bearing.differ_by_half_turn(leg.bearing, legs[next].bearing)
   }
 }
 

@@ -33,6 +33,27 @@ test "legs that all run one way shrink to a point, and get no area" {
   expect offenders(adjust_within(traverse_of("N 1; N 2; N 3"), 6, 1)) == [1, 2, 3]
 }
 
+test "due bearings are opposite however they're lettered" {
+  (north, south) = (each("N", "N 0 W"), each("S", "S 0 W"))
+  upward = traverse_of("N 100; E 50; {north} 20; {south} 20; E 50; S 100; W 100.01")
+  expect offenders(adjust_within(upward, 1, 1)) == [3, 4]
+
+  (east, west) = (each("E", "S 90 E"), each("W", "S 90 W"))
+  sideways = traverse_of("E 100; N 50; {east} 20; {west} 20; N 50; W 100; S 100.01")
+  expect offenders(adjust_within(sideways, 1, 1)) == [3, 4]
+}
+
+test "bearings that are a billionth of a second from opposite are judged by their corners" {
+  back = "S 0 0 0.000000001 {each("E", "W")} 20"
+  lot = traverse_of("N 100; E 50; N 20; {back}; E 50; S 100; W 100.01")
+  expect adjust_within(lot, 1, 1) is :adjusted(_)
+}
+
+test "a deed that doubles back is judged by its limits first" {
+  lot = traverse_of("N 100; E 50; N 20; S 20; E 50; S 100; W 100.01")
+  expect adjust_within(lot, 0.009, 1) is :over_limits
+}
+
 // Builds a traverse of right angles, turned by `angle`. Each leg is some quarter turns from that.
 fn turned(angle: Angle, legs: [(Int, lengths.Distance)]) -> Traverse {
   bearings = [

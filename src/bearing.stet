@@ -37,6 +37,15 @@ pub spec fn differ_by_half_turn(a: Bearing, b: Bearing) -> Bool {
   azimuth(a) - azimuth(b) == half_turn or azimuth(b) - azimuth(a) == half_turn
 }
 
+// Due north and south can end in either letter, and due east and west can begin with either.
+pub fn are_opposite(a: Bearing, b: Bearing) -> Bool {
+  claim result == differ_by_half_turn(a, b)
+
+  a.angle == b.angle
+    and (a.meridian != b.meridian or a.angle == right_angle)
+    and (a.side != b.side or a.angle == 0)
+}
+
 pub Bearing is Shown {
   fn text(self) -> Text {
     whole = @angle.to_int(:down)

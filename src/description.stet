@@ -85,6 +85,7 @@ fn write_if_accepted(
 ) -> Text? {
   claim (result is not none) == is_accepted(rounded, limits, start)
   claim if result is some(text) { deed.read_legs(text) returns read and read == rounded }
+  claim if result is not none { not adjustment.has_opposite_neighbors(rounded) }
   claim if result is some(text) {
     Traverse(rounded) returns measured
       and adjustment.adjust(measured, limits, start) is :adjusted(again)
@@ -93,6 +94,7 @@ fn write_if_accepted(
 
   measured = Traverse(rounded) catch _ { return none }
   :adjusted(found) = adjustment.adjust(measured, limits, start) else return none
+  proof adjustment.doubling_back_never_passes(rounded, limits, start)
 
   var text = heading(start, unit)
   for call in rounded { text.add(call_line(call, places)) }

@@ -1,5 +1,6 @@
 // A parcel is a boundary that closes, and never crosses or touches itself.
 import big { Integer }
+import ./bearing { Bearing }
 import ./geometry { Point, Segment }
 
 // Leg `index` runs from `corners[index]` to the corner after it.
@@ -59,36 +60,55 @@ pub spec fn touches_any(corners: [Point], index: Int) -> Bool {
   any other in 0..corners.size - 1 { touch(corners, index, other) }
 }
 
-pub spec fn is_simple(corners: [Point]) -> Bool {
-  every index in 0..corners.size - 1 { not touches_any(corners, index) }
+// Returns whether two legs are neighbors whose deed bearings are exactly opposite.
+pub spec fn retrace(corners: [Point], bearings: [Bearing], i: Int, j: Int) -> Bool {
+  0 <= i < bearings.size
+    and 0 <= j < bearings.size
+    and are_adjacent(corners, i, j)
+    and bearing.differ_by_half_turn(bearings[i], bearings[j])
 }
 
-// Returns whether `other` is the first leg that `leg` touches, and is rightly called a neighbor.
-pub spec fn is_first_touch(contact: Contact, corners: [Point]) -> Bool {
-  touch(corners, contact.leg, contact.other)
-    and (every earlier in 0..contact.other { not touch(corners, contact.leg, earlier) })
+pub spec fn meet(corners: [Point], bearings: [Bearing], i: Int, j: Int) -> Bool {
+  touch(corners, i, j) or retrace(corners, bearings, i, j)
+}
+
+pub spec fn meets_any(corners: [Point], bearings: [Bearing], index: Int) -> Bool {
+  any other in 0..corners.size - 1 { meet(corners, bearings, index, other) }
+}
+
+pub spec fn is_simple(corners: [Point], bearings: [Bearing]) -> Bool {
+  every index in 0..corners.size - 1 { not meets_any(corners, bearings, index) }
+}
+
+// Returns whether `other` is the first leg that `leg` meets, and is rightly called a neighbor.
+pub spec fn is_first_touch(contact: Contact, corners: [Point], bearings: [Bearing]) -> Bool {
+  meet(corners, bearings, contact.leg, contact.other)
+    and (every earlier in 0..contact.other { not meet(corners, bearings, contact.leg, earlier) })
     and contact.are_neighbors == are_adjacent(corners, contact.leg, contact.other)
 }
 
-// Returns whether the contacts name just the legs that touch another, once each and in order.
-pub spec fn lists_touches(contacts: [Contact], corners: [Point]) -> Bool {
+// Returns whether the contacts name just the legs that meet another, once each and in order.
+pub spec fn lists_touches(contacts: [Contact], corners: [Point], bearings: [Bearing]) -> Bool {
   contacts.map(contact => Int(contact.leg))
-      == range_list(0, corners.size - 1).filter(index => touches_any(corners, index))
-    and (every contact in contacts { is_first_touch(contact, corners) })
+      == range_list(0, corners.size - 1).filter(index => meets_any(corners, bearings, index))
+    and (every contact in contacts { is_first_touch(contact, corners, bearings) })
     and every index in 0..corners.size - 1 {
-      if touches_any(corners, index) { contacts.any(contact => contact.leg == index) }
+      if meets_any(corners, bearings, index) { contacts.any(contact => contact.leg == index) }
     }
 }
 
-pub fn Parcel.new(corners: [Point]) -> Parcel {
+// `bearings` has the deed's bearing for each leg, since neighbors with opposite ones overlap
+// wherever their corners are. Leave it empty to judge the corners alone.
+pub fn Parcel.new(corners: [Point], bearings: [Bearing]) -> Parcel {
   require corners.size >= 4, corners[0] == corners[corners.size - 1]
-  claim succeeds == is_simple(corners)
+  require bearings.is_empty() or bearings.size == corners.size - 1
+  claim succeeds == is_simple(corners, bearings)
   claim if succeeds { result.corners == corners }
   claim if fails NotSimple { contacts: named } {
-    names_offenders(named, corners) and lists_touches(named, corners)
+    names_offenders(named, corners) and lists_touches(named, corners, bearings)
   }
 
-  contacts = find_contacts(corners)
+  contacts = find_contacts(corners, bearings)
   if not contacts.is_empty() { fail NotSimple { contacts } }
   Parcel { corners }
 }
@@ -116,25 +136,27 @@ pub fn Parcel.double_area(self) -> Integer {
   total.abs()
 }
 
-fn find_contacts(corners: [Point]) -> List<Contact> {
+fn find_contacts(corners: [Point], bearings: [Bearing]) -> List<Contact> {
   require corners.size >= 4, corners[0] == corners[corners.size - 1]
+  require bearings.is_empty() or bearings.size == corners.size - 1
   claim names_offenders(result, corners)
-  claim lists_touches(result, corners)
-  claim result.is_empty() == is_simple(corners)
+  claim lists_touches(result, corners, bearings)
+  claim result.is_empty() == is_simple(corners, bearings)
 
   var contacts = List<Contact>()
   for index in 0..corners.size - 1 {
-    if first_contact(corners, index) is some(contact) { contacts.push(contact) }
+    if first_contact(corners, bearings, index) is some(contact) { contacts.push(contact) }
   }
 
   contacts
 }
 
-fn first_contact(corners: [Point], index: Size) -> Contact? {
+fn first_contact(corners: [Point], bearings: [Bearing], index: Size) -> Contact? {
   require corners.size >= 4, corners[0] == corners[corners.size - 1], index < corners.size - 1
+  require bearings.is_empty() or bearings.size == corners.size - 1
   claim if result is some(contact) { contact.leg == index } else { not offends(corners, index) }
-  claim (result is not none) == touches_any(corners, index)
-  claim if result is some(contact) { is_first_touch(contact, corners) }
+  claim (result is not none) == meets_any(corners, bearings, index)
+  claim if result is some(contact) { is_first_touch(contact, corners, bearings) }
 
   count = corners.size - 1
   before = if index == 0 { count - 1 } else { index - 1 }
@@ -146,9 +168,9 @@ fn first_contact(corners: [Point], index: Size) -> Contact? {
     if other == index { continue }
     other_leg = Segment { from: corners[other], to: corners[other + 1] }
     is_clear = if other == after {
-      geometry.share_only_corner(leg, other_leg)
+      geometry.share_only_corner(leg, other_leg) and not run_opposite(bearings, index, other)
     } else if other == before {
-      geometry.share_only_corner(other_leg, leg)
+      geometry.share_only_corner(other_leg, leg) and not run_opposite(bearings, index, other)
     } else {
       geometry.are_apart(leg, other_leg)
     }
@@ -159,4 +181,8 @@ fn first_contact(corners: [Point], index: Size) -> Contact? {
   }
 
   none
+}
+
+fn run_opposite(bearings: [Bearing], i: Size, j: Size) -> Bool {
+  not bearings.is_empty() and bearing.are_opposite(bearings[i], bearings[j])
 }

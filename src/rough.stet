@@ -9,11 +9,11 @@ import ./unrounded
 pub type Boundary = simple(Parcel) | not_simple(List<Contact>)
 
 pub fn boundary(traverse: Traverse) -> Boundary {
-  claim (result is :simple(_)) == parcel.is_simple(unadjusted_corners(traverse))
+  claim (result is :simple(_)) == parcel.is_simple(unadjusted_corners(traverse), [])
   claim if result is :simple(found) { found.corners == unadjusted_corners(traverse) }
   claim if result is :not_simple(contacts) {
     parcel.names_offenders(contacts, unadjusted_corners(traverse))
-      and parcel.lists_touches(contacts, unadjusted_corners(traverse))
+      and parcel.lists_touches(contacts, unadjusted_corners(traverse), [])
   }
 
   // A leg that would cross or touch another if no corner were rounded is always named.
@@ -25,7 +25,9 @@ pub fn boundary(traverse: Traverse) -> Boundary {
 
   corners = unadjusted_corners(traverse)
   proof unrounded.no_rough_touch_is_hidden(traverse, corners)
-  found = Parcel(corners) catch e { return :not_simple(e.contacts) }
+
+  // Only the corners are judged, since the last leg doesn't follow its bearing.
+  found = Parcel(corners, []) catch e { return :not_simple(e.contacts) }
 
   :simple(found)
 }

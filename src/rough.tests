@@ -40,6 +40,10 @@ test "a last call that would cross isn't an offense, since it isn't followed" {
   expect offenders("N 100; E 100; S 90; W 150") == []
 }
 
+test "nor is a last call that's opposite one of its neighbors" {
+  expect offenders("N 100; E 100; S 90; {each("N", "S")} 5") == []
+}
+
 test "a flat boundary isn't simple, and nor is one whose last leg has no length" {
   expect offenders("N 1; N 2; E 3") == [1, 2, 3]
   expect offenders("N 100; E 100; S 100; W 100; N 5") == [1, 4, 5]

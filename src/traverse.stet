@@ -1,4 +1,5 @@
 // Follows a deed's legs, and finds how far from the start they end.
+import ./bearing { Bearing }
 import ./deed { Leg }
 import ./lengths { Distance, Length, to_fine }
 import ./trig
@@ -6,8 +7,8 @@ import ./trig
 // A movement, in fine units. South and west are negative.
 pub data Offset { north: i128, east: i128 }
 
-// A leg's length, with its latitude and departure.
-pub data Step { length: Distance, offset: Offset }
+// A leg's bearing and length, with its latitude and departure.
+pub data Step { bearing: Bearing, length: Distance, offset: Offset }
 
 pub type Traverse {
   pub readonly steps: List<Step>,
@@ -25,17 +26,20 @@ pub table Unusable | message: Str {
 }
 
 fn step_for(leg: Leg) -> Step {
-  claim result.length == leg.distance
+  claim result.bearing == leg.bearing and result.length == leg.distance
 
   length = to_fine(leg.distance)
   north = trig.part_of(length, trig.cosine(leg.bearing.angle)) * leg.bearing.meridian.sign
   east = trig.part_of(length, trig.sine(leg.bearing.angle)) * leg.bearing.side.sign
-  Step { length: leg.distance, offset: Offset { north, east } }
+  Step { bearing: leg.bearing, length: leg.distance, offset: Offset { north, east } }
 }
 
 pub fn Traverse.new(legs: [Leg]) -> Traverse {
   claim fails == (legs.size < 3 or legs.sum(leg => leg.distance.units) > lengths.longest.units)
   claim if succeeds { result.steps == legs.map(step_for) }
+  claim if succeeds {
+    every at, leg in legs { result.steps[at].bearing == leg.bearing }
+  }
 
   if legs.size < 3 { fail Unusable.too_few_legs }
 
@@ -51,3 +55,5 @@ pub fn Traverse.new(legs: [Leg]) -> Traverse {
 
   Traverse { steps, perimeter, gap }
 }
+
+pub fn Traverse.bearings(self) -> List<Bearing> { @steps.map(step => step.bearing) }
