@@ -6,8 +6,9 @@ import ./compass { Start }
 import ./deed { Leg }
 import ./lengths { Length }
 import ./parcel { Parcel }
-import ./report { Unit, length_text }
+import ./report { length_text }
 import ./traverse { Traverse }
+import ./units { Unit }
 
 const most_extra_places = 4
 

@@ -9,6 +9,7 @@ import ./deed
 import ./description
 import ./report
 import ./traverse { Traverse }
+import ./units { Unit }
 
 // Adjusts a deed by the compass rule, and prints its corners and area.
 // The deed has a leg on each line, such as N 45 30 15 E 120.50.
@@ -18,7 +19,7 @@ data Options {
   max_share: closure.Share,            // the largest gap to adjust, as a share of the perimeter
   north: compass.StartCoordinate = 0,  // the starting point's northing
   east: compass.StartCoordinate = 0,   // the starting point's easting
-  unit: report.Unit = :ft,             // the unit of every distance
+  unit: Unit = :ft,                    // the unit of every distance
   describe: Bool,                      // print the adjusted legs as a new deed, and no report
   rough_area: Bool,                    // give an unadjusted area if the gap is over a limit
 }

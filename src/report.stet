@@ -9,13 +9,7 @@ import ./lengths { Length, to_fine }
 import ./parcel { Contact, Parcel }
 import ./rough
 import ./traverse { Traverse }
-
-// `land_size` is how many square units make one `land_unit`. A description's distances have at
-// least `call_places` decimal places.
-pub table Unit | land_unit: Str | land_size: Int | call_places: Int {
-  ft           | "acres"        | 43_560         | 2
-  m            | "ha"           | 10_000         | 3
-}
+import ./units { Unit }
 
 pub fn write(
   legs: [Leg],
