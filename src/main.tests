@@ -598,3 +598,42 @@ test "a description gets another place if neighboring calls would be opposite" w
       == CommandResult { stdout: expected }
   })
 }
+
+test "a description in meters isn't read in the default unit" with scenarios {
+  written = """
+    # Adjusted by the compass rule, in m, from north 0.0000, east 0.0000
+    N 00°00'00" E 100.000
+    N 90°00'00" E 100.000
+    S 00°00'00" E 100.000
+    N 90°00'00" W 100.000
+    # Misclosure  0.0000 m (north 0.0000, east 0.0000)
+    # Precision   closes exactly
+    # Area  10000.0000 sq m (1.0000 ha)
+
+    """
+  with_tool(() => {
+    expect run_command("--max-gap 0.1 --max-share 1:5000", input: written)
+      == input_error("line 1: this description is in m, so it needs --unit m")
+    expect run_command("--max-gap 0.1 --max-share 1:5000 --unit m", input: written).exit_code == 0
+  })
+}
+
+test "a description in feet isn't read in meters, wherever its heading stands" with scenarios {
+  written = """
+    # Lot 7
+    # Adjusted by the compass rule, in ft, from north 0.0000, east 0.0000
+    N 00°00'00" E 100.00
+    N 90°00'00" E 100.00
+    S 00°00'00" E 100.00
+    N 90°00'00" W 100.00
+    # Misclosure  0.0000 ft (north 0.0000, east 0.0000)
+    # Precision   closes exactly
+    # Area  10000.0000 sq ft (0.2296 acres)
+
+    """
+  with_tool(() => {
+    expect run_command("--max-gap 0.1 --max-share 1:5000 --unit m --describe", input: written)
+      == input_error("line 2: this description is in ft, so it needs --unit ft")
+    expect run_command("--max-gap 0.1 --max-share 1:5000 --unit ft", input: written).exit_code == 0
+  })
+}
