@@ -17,6 +17,7 @@
 10. A rough area never makes a deed pass. One that's over my limits still exits with 1, and gets no corners and no description.
 11. The rough area comes from my deed's own calls, with no correction. It's the same wherever I start, and whichever limit the deed misses.
 12. I never get corners or a description for a deed with exactly opposite neighboring calls, and no description has such a pair.
+13. A description with its heading is never read in another unit.
 
 ## Other rules that a user would notice
 - A gap that's exactly on a limit meets it. Sines and cosines can't be exact, so the comparison allows 10^-25 of a unit for each leg.
@@ -34,6 +35,7 @@
 - Decimal degrees are refused, since many calculators write 45°30' as 45.30.
 - A distance has to be above 0, with no sign, exponent, comma or unit.
 - `--unit` converts nothing. It sets the labels, whether the area is also given in acres or hectares, and the places in a description's distances.
+- A line that begins exactly `# Adjusted by the compass rule, in m,` or `# Adjusted by the compass rule, in ft,` is a bad line, wherever it stands, if that isn't the unit in use, given or by default. The message names the `--unit` that would match, unless the line isn't UTF-8 or has an unusual line break. Other comments, an indented heading and the heading's start aren't checked.
 - Reports go to standard output, even for a refused deed. Input errors go to standard error, and only the first bad line is named.
 - With `--describe`, an accepted deed gets a description in place of the report: a heading with the unit and the start, the calls, and the Misclosure, Precision and Area lines of the description's own report, each after `# `.
 - A call runs between two adjusted corners as they're kept, and not as they're printed. It's rounded by itself, to whole seconds and to two places in feet or three in meters, and is never nudged to improve the closure. Halves round up, though a figure so near a half that the corners' billionth decides it may go either way.

@@ -3,6 +3,7 @@ import scan
 import unicode
 import ./bearing { Angle, Bearing, Meridian, Seconds, Side }
 import ./lengths { Distance, Length }
+import ./units { Unit }
 
 // `comment` is the rest of the leg's line from its first `#`, or is empty if there's none.
 pub data Leg { bearing: Bearing, distance: Distance, comment: Text = "" }
@@ -40,30 +41,45 @@ pub spec fn has_content(line: [u8]) -> Bool {
 }
 
 // Returns whether `legs` is what the lines with content say, one for one and in order.
-pub spec fn are_read_from(legs: [Leg], lines: [List<u8>]) -> Bool {
+pub spec fn are_read_from(legs: [Leg], lines: [List<u8>], unit: Unit) -> Bool {
   written = lines.filter(line => has_content(line))
-  legs.size == written.size
-    and every at, leg in legs { read_line(written[at]) returns some(read) and read == leg }
+  legs.size == written.size and every at, leg in legs {
+    read_line(written[at], unit) returns some(read) and read == leg
+  }
 }
 
-pub fn read_legs(deed: [u8]) -> List<Leg> {
+// Returns whether a line is the heading of a description in the other unit. The words are from
+// NOTES.md, and are written out so that a change to the heading can't change what's claimed.
+pub spec fn names_other_unit(line: [u8], unit: Unit) -> Bool {
+  match unit {
+    :ft => line.starts_with("# Adjusted by the compass rule, in m,")
+    :m => line.starts_with("# Adjusted by the compass rule, in ft,")
+  }
+}
+
+pub fn read_legs(deed: [u8], unit: Unit) -> List<Leg> {
   spec lines = lines_of(deed)
-  claim if succeeds { are_read_from(result, lines) }
+  claim if succeeds { are_read_from(result, lines, unit) }
   claim if succeeds {
-    every line in lines { read_line(line) succeeds }
+    every line in lines { read_line(line, unit) succeeds }
+  }
+
+  // A description with its heading is never read in another unit.
+  claim if succeeds {
+    every line in lines { not names_other_unit(line, unit) }
   }
 
   claim if fails BadLine { number: bad, mistake: reason } {
     1 <= bad <= lines.size
-      and (read_line(lines[bad - 1]) fails found and found == reason)
-      and every line in lines[..bad - 1] { read_line(line) succeeds }
+      and (read_line(lines[bad - 1], unit) fails found and found == reason)
+      and every line in lines[..bad - 1] { read_line(line, unit) succeeds }
   }
 
   var legs = List<Leg>()
   for index, line in without_byte_order_mark(deed).lines() {
-    invariant are_read_from(legs, lines[..index])
+    invariant are_read_from(legs, lines[..index], unit)
 
-    found = read_line(line) catch mistake { fail BadLine { number: index + 1, mistake } }
+    found = read_line(line, unit) catch mistake { fail BadLine { number: index + 1, mistake } }
     if found is some(leg) { legs.push(leg) }
   }
 
@@ -73,8 +89,9 @@ pub fn read_legs(deed: [u8]) -> List<Leg> {
 fn without_byte_order_mark(deed: [u8]) -> [u8] { deed.strip_prefix("\u{feff}") else deed }
 
 // Returns none for a line that's blank, or only a comment.
-fn read_line(bytes: [u8]) -> Leg? {
+fn read_line(bytes: [u8], unit: Unit) -> Leg? {
   claim if succeeds { (result is not none) == has_content(bytes) }
+  claim if names_other_unit(bytes, unit) { fails }
 
   line = bytes.utf8() else fail Mistake.not_utf8
   if unusual_breaks.any(mark => unicode.trim(line).contains(mark)) { fail Mistake.stray_break }

@@ -12,13 +12,13 @@ test "each notation gives the same leg" {
   }
 
   comment = if line.has('#') { "# to an iron pin" } else { "" }
-  expect read_legs(line) == [Leg { ..expected, comment }]
+  expect read_legs(line, :ft) == [Leg { ..expected, comment }]
 }
 
 test "a leg keeps its comment from the first #, without trailing white space" {
   comment = each("#", "# to an iron pin", "#to a  stone, #4", "##\tN 5", "# à la borne")
   space = each("", " \t", "\r", "\u{c}", "\u{a0}", "\u{3000} \u{2028}")
-  legs = read_legs("# Lot 7\nN 1 \t{comment}{space}\r\n# thence\nE 2")
+  legs = read_legs("# Lot 7\nN 1 \t{comment}{space}\r\n# thence\nE 2", :ft)
   expect legs.map(leg => leg.comment) == [comment, ""]
 }
 
@@ -32,7 +32,7 @@ test "minutes and seconds are optional, and so is the angle of a due bearing" {
 }
 
 test "a leg reads back as it's printed" (leg: Leg) {
-  expect read_legs("{leg.bearing} {leg.distance}") == [Leg { ..leg, comment: "" }]
+  expect read_legs("{leg.bearing} {leg.distance}", :ft) == [Leg { ..leg, comment: "" }]
 }
 
 test "a mistyped bearing is refused" {
@@ -69,25 +69,31 @@ test "a mistyped distance is refused" {
 }
 
 test "comments and blank lines are skipped, but count toward a line's number" {
-  expect read_legs("\u{feff}# Lot 7\r\n\r\nN 1\r\n \nE 2").size == 2
-  expect read_legs("# Lot 7\n\nN 1\nE two\n") fails BadLine { number: 4, mistake: :bad_distance }
+  expect read_legs("\u{feff}# Lot 7\r\n\r\nN 1\r\n \nE 2", :ft).size == 2
+  expect read_legs("# Lot 7\n\nN 1\nE two\n", :ft) fails BadLine {
+    number: 4,
+    mistake: :bad_distance,
+  }
 }
 
 test "an unusual line break can't hide a leg in a comment, or join two lines" {
   line_break = each("\r", "\u{b}", "\u{c}", "\u{85}", "\u{2028}", "\u{2029}")
   line = each("E 2 # a pin|S 3", "# a pin|S 3", "N 45|30 E 2", "E 2|S 3").replace("|", line_break)
-  expect read_legs("N 1\n{line}\nW 4") fails BadLine { number: 2, mistake: :stray_break }
+  expect read_legs("N 1\n{line}\nW 4", :ft) fails BadLine { number: 2, mistake: :stray_break }
 }
 
 test "a page break or a spare CR at either end of a line is harmless" {
-  expect read_legs("N 1\r\r\n\u{c}\n\u{c}E 2 # a pin\u{2028}\nS 3\r")
-    == read_legs("N 1\nE 2 # a pin\nS 3")
+  expect read_legs("N 1\r\r\n\u{c}\n\u{c}E 2 # a pin\u{2028}\nS 3\r", :ft)
+    == read_legs("N 1\nE 2 # a pin\nS 3", :ft)
 }
 
 test "a degree sign in Latin-1 is refused by its line, unless an earlier line is bad" {
   latin = concat(["N 45", [0xb0], " E 2\n"])
-  expect read_legs(concat(["N 1\n\n", latin])) fails BadLine { number: 3, mistake: :not_utf8 }
-  expect read_legs(concat(["N 0\n\n", latin])) fails BadLine { number: 1, mistake: :bad_distance }
+  expect read_legs(concat(["N 1\n\n", latin]), :ft) fails BadLine { number: 3, mistake: :not_utf8 }
+  expect read_legs(concat(["N 0\n\n", latin]), :ft) fails BadLine {
+    number: 1,
+    mistake: :bad_distance,
+  }
 }
 
 table Notation | comment: Str {
@@ -148,7 +154,7 @@ test "every leg that's written is read once, in order" (lines: List<Line>, layou
     some(Leg { ..leg, comment: notation.comment })
   })
 
-  expect read_legs(laid_out(lines.map(text_of), layout)) == legs
+  expect read_legs(laid_out(lines.map(text_of), layout), :ft) == legs
 }
 
 test "the first bad line is refused by its own number" (
@@ -162,7 +168,7 @@ test "the first bad line is refused by its own number" (
   lines.push(typo.text)
   lines.append(after.map(text_of))
   if last is some(later) { lines.push(later.text) }
-  expect read_legs(laid_out(lines, layout)) fails bad
+  expect read_legs(laid_out(lines, layout), :ft) fails bad
     and bad == BadLine { number: before.size + 1, mistake: typo.mistake }
 }
 

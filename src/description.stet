@@ -35,7 +35,7 @@ pub fn describe(legs: [Leg], found: Parcel, limits: Limits, start: Start, unit: 
 
   // Fed back, it's accepted, and has the figures that are written under it.
   claim if result is some(text) {
-    deed.read_legs(text) returns read
+    deed.read_legs(text, unit) returns read
       and (Traverse(read) returns measured
         and (adjustment.adjust(measured, limits, start) is :adjusted(again)
           and text.ends_with(footer(measured, again, unit))))
@@ -43,12 +43,12 @@ pub fn describe(legs: [Leg], found: Parcel, limits: Limits, start: Start, unit: 
 
   // Rounding never leaves it with a call that's exactly opposite the next.
   claim if result is some(text) {
-    deed.read_legs(text) returns read and not adjustment.has_opposite_neighbors(read)
+    deed.read_legs(text, unit) returns read and not adjustment.has_opposite_neighbors(read)
   }
 
   // It says the rounded calls and nothing else, with the fewest extra places that work.
   claim if result is some(text) {
-    deed.read_legs(text) returns read and any extra in 0..=4 {
+    deed.read_legs(text, unit) returns read and any extra in 0..=4 {
       calls.are_calls_for(read, legs, found.corners, rounding_with(extra, unit))
         and every fewer in 0..extra {
           not works(legs, found, limits, start, rounding_with(fewer, unit))
@@ -85,7 +85,7 @@ fn write_if_accepted(
   unit: Unit,
 ) -> Text? {
   claim (result is not none) == is_accepted(rounded, limits, start)
-  claim if result is some(text) { deed.read_legs(text) returns read and read == rounded }
+  claim if result is some(text) { deed.read_legs(text, unit) returns read and read == rounded }
   claim if result is not none { not adjustment.has_opposite_neighbors(rounded) }
   claim if result is some(text) {
     Traverse(rounded) returns measured
@@ -102,7 +102,7 @@ fn write_if_accepted(
   text.add(footer(measured, found, unit))
 
   // It's the text that gets fed back, so it has to say exactly the calls that were just judged.
-  read_back = deed.read_legs(text) catch _ { panic("the description can't be read") }
+  read_back = deed.read_legs(text, unit) catch _ { panic("the description can't be read") }
   if read_back != rounded { panic("the description doesn't say its own calls") }
   text
 }

@@ -6,7 +6,7 @@ const origin = Start { north: 0, east: 0 }
 
 // Returns the calls for a deed that has semicolons between its legs, and that has to be accepted.
 fn calls_of(text: Str, max_gap: MaxGap, one_in: Int = 1, unit: Unit = :ft) -> List<Text>? {
-  legs = deed.read_legs(text.replace(";", "\n"))
+  legs = deed.read_legs(text.replace(";", "\n"), unit)
   limits = Limits { max_gap, max_share: Share { one_in } }
   :adjusted(found) = adjustment.adjust(Traverse(legs), limits, origin) else panic("it's refused")
   description = try describe(legs, found, limits, origin, unit)
@@ -55,7 +55,7 @@ test "so does a perimeter that would round to more than the longest" {
 type Third = Length where 0 < it <= 333_333_333
 type Sides = List<(Bearing, Third, Text)> where it.size == 3
 
-test "any description is accepted when it's fed back, with the figures that are under it" (
+test "any description is accepted back in just its own unit, with the figures that are under it" (
   sides: Sides,
   start: Start,
   unit: Unit,
@@ -63,12 +63,15 @@ test "any description is accepted when it's fed back, with the figures that are 
   // A comment can be any text that the reader lets through.
   text =
     sides.map(((bearing, distance, words)) => "{bearing} {distance} #{words.replace("\n", "")}")
-  legs = deed.read_legs(text.join("\n")) catch _ { return }
+  legs = deed.read_legs(text.join("\n"), unit) catch _ { return }
   limits = Limits { max_gap: lengths.longest, max_share: Share { one_in: 1 } }
   :adjusted(found) = adjustment.adjust(Traverse(legs), limits, start) else return
   description = describe(legs, found, limits, start, unit) else return
 
-  fed_back = deed.read_legs(description)
+  other: Unit = if unit is :ft { :m } else { :ft }
+  expect deed.read_legs(description, other) fails deed.BadLine { number: 1, .. }
+
+  fed_back = deed.read_legs(description, unit)
   expect fed_back.map(leg => leg.comment) == legs.map(leg => leg.comment)
 
   outcome = adjustment.adjust(Traverse(fed_back), limits, start)

@@ -40,9 +40,9 @@ const no_description: u8 = 5
 
 type BadInput { message: Text }
 
-fn read_deed(file: cli.FileOrDash?) -> List<deed.Leg> {
+fn read_deed(file: cli.FileOrDash?, unit: Unit) -> List<deed.Leg> {
   bytes = io.reader_or_stdin(file?.path()).read_all() catch e { fail BadInput { message: "{e}" } }
-  deed.read_legs(bytes) catch line {
+  deed.read_legs(bytes, unit) catch line {
     fail BadInput { message: "line {line.number}: {line.mistake.message}" }
   }
 }
@@ -64,8 +64,12 @@ fn main() -> u8 {
     result == 1 or result == output_lost
   }
 
+  // Whatever is printed is in the unit that the deed was read in.
+  claim before report.write(read, _, _, _, unit, _) { read_deed(_, unit) returned read }
+  claim before description.describe(read, _, _, _, unit) { read_deed(_, unit) returned read }
+
   options = cli.read<Options>("traverse") catch e { return cli.report(e) }
-  legs = read_deed(options.file) catch e { return report_error(bad_input, e.message) }
+  legs = read_deed(options.file, options.unit) catch e { return report_error(bad_input, e.message) }
   measured = Traverse(legs) catch e { return report_error(bad_input, e.message) }
 
   limits = closure.Limits { max_gap: options.max_gap, max_share: options.max_share }

@@ -27,7 +27,7 @@ test "no gap is over the widest limits, and any deed gets either an area or its 
 test "the largest gap can be adjusted from the farthest start" {
   heading = each("N", "W", "S 45 E")
   start = Start { north: each(-lengths.longest, lengths.longest), east: -lengths.longest }
-  legs = deed.read_legs("{heading} 999999998\n{heading} 1\n{heading} 1")
+  legs = deed.read_legs("{heading} 999999998\n{heading} 1\n{heading} 1", :ft)
   text = report_for(legs, widest_limits, start, :ft)
   expect text.contains("Misclosure  1000000000.0000 ft") and text.count("overlaps") == 3
 }

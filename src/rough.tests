@@ -23,7 +23,7 @@ test "rounding doesn't build up from one corner to the next" {
 type LastDistance = Length where 0 < it <= 999_999_000
 
 test "the last leg's own call makes no difference" (bearing: Bearing, distance: LastDistance) {
-  legs = deed.read_legs("N 30 E 400\nS 60 E 300")
+  legs = deed.read_legs("N 30 E 400\nS 60 E 300", :ft)
   expect boundary(Traverse(legs + [Leg { bearing, distance }]))
     == boundary(traverse_of("N 30 E 400; S 60 E 300; S 66 52 W 500"))
 }
