@@ -73,6 +73,9 @@ judged as a deed of their own, with the same options. If they wouldn't be accept
 the distances get the fewest extra places that work, up to four. The last three lines are the
 figures for these calls, and not for the old ones.
 
+Keep the heading with the calls. If you feed them back in another unit, whether you gave it or it's
+the default, the heading is refused as a bad line, and you're told which `--unit` would match.
+
 ## Getting a rough area
 Add `--rough-area`, and the report of a deed that's over either limit ends with an unadjusted area.
 It still exits with 1, and gets no corners or description. Any other deed gets what it would without
@@ -117,6 +120,9 @@ Proved, of reading the deed:
 - If a deed is read, each line that isn't blank or a comment has given exactly one leg, in order.
   If any line can't be read, the deed is refused by the number of the first such line. Which lines
   can be read, and the bearing, distance and comment that they give, is only tested.
+- A deed isn't read if any line is a description's heading for the other unit, and the unit that it's
+  read in is the one that the report or description gets. That a description begins with the heading
+  for its own unit is only tested.
 
 Proved, of the adjustment:
 - The perimeter and the gap are the sums over all the legs.

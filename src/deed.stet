@@ -17,6 +17,8 @@ pub table Mistake | message: Str {
   over_ninety     | "a bearing can't be more than 90 degrees"
   bad_seconds     | "seconds have to be a number with at most 9 decimal places"
   bad_distance    | "the line has to end with a distance above 0 and up to 1000000000, with at most 9 decimal places"
+  in_feet         | "this description is in ft, so it needs --unit ft"
+  in_meters       | "this description is in m, so it needs --unit m"
 }
 
 pub data BadLine { number: Int, mistake: Mistake }
@@ -95,10 +97,18 @@ fn read_line(bytes: [u8], unit: Unit) -> Leg? {
 
   line = bytes.utf8() else fail Mistake.not_utf8
   if unusual_breaks.any(mark => unicode.trim(line).contains(mark)) { fail Mistake.stray_break }
+  for other in Unit.all {
+    if other != unit and line.starts_with(other.heading) { fail written_in(other) }
+  }
 
   (before_comment, _) = line.cut('#')
   if before_comment.is_blank() { return none }
   Leg { ..read_leg(before_comment), comment: unicode.trim(line[before_comment.size..]) }
+}
+
+table written_in(unit: Unit) -> Mistake {
+  :ft => :in_feet
+  :m  => :in_meters
 }
 
 fn read_leg(line: Str) -> Leg {

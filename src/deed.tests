@@ -87,6 +87,30 @@ test "a page break or a spare CR at either end of a line is harmless" {
     == read_legs("N 1\nE 2 # a pin\nS 3", :ft)
 }
 
+test "a heading is refused in the other unit on any line, and skipped in its own" (
+  before: List<Line>,
+  after: List<Line>,
+  layout: Layout,
+) {
+  (own, other, mistake) =
+    each((Unit.ft, Unit.m, Mistake.in_feet), (Unit.m, Unit.ft, Mistake.in_meters))
+  heading = "# Adjusted by the compass rule, in {own.name},{each("", " from the old oak")}"
+  text = laid_out(before.map(text_of) + [heading] + after.map(text_of), layout)
+  expect read_legs(text, own) succeeds
+  expect read_legs(text, other) fails bad and bad == BadLine { number: before.size + 1, mistake }
+}
+
+test "a comment that only resembles a heading isn't checked" {
+  line = each(
+    " # Adjusted by the compass rule, in m,",
+    "N 1 # Adjusted by the compass rule, in m,",
+    "# adjusted by the compass rule, in m,",
+    "# Adjusted by the compass rule, in m",
+    "# Adjusted by the compass rule, in meters,",
+  )
+  expect read_legs(line, :ft) succeeds
+}
+
 test "a degree sign in Latin-1 is refused by its line, unless an earlier line is bad" {
   latin = concat(["N 45", [0xb0], " E 2\n"])
   expect read_legs(concat(["N 1\n\n", latin]), :ft) fails BadLine { number: 3, mistake: :not_utf8 }

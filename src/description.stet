@@ -109,7 +109,7 @@ fn write_if_accepted(
 
 fn heading(start: Start, unit: Unit) -> Text {
   from = "north {length_text(start.north)}, east {length_text(start.east)}"
-  "# Adjusted by the compass rule, in {unit.name}, from {from}\n"
+  "{unit.heading} from {from}\n"
 }
 
 fn footer(measured: Traverse, found: Parcel, unit: Unit) -> Text {
