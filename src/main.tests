@@ -637,3 +637,12 @@ test "a description in feet isn't read in meters, wherever its heading stands" w
     expect run_command("--max-gap 0.1 --max-share 1:5000 --unit ft", input: written).exit_code == 0
   })
 }
+
+test "a bearing whose parts are run together is refused" with scenarios {
+  written = "N 0030 E 100\nS 89 30 E 100\nS 0030 W 100\nN 89 30 W 100\n"
+  message = "degrees, minutes and whole seconds each have at most two digits"
+  with_tool(() => {
+    expect run_command("--max-gap 0.1 --max-share 1:5000", input: written)
+      == input_error("line 1: {message}")
+  })
+}
