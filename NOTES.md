@@ -18,6 +18,7 @@
 11. The rough area comes from my deed's own calls, with no correction. It's the same wherever I start, and whichever limit the deed misses.
 12. I never get corners or a description for a deed with exactly opposite neighboring calls, and no description has such a pair.
 13. A description with its heading is never read in another unit.
+14. A bearing with more than two whole digits in any part is refused by its line's number.
 
 ## Other rules that a user would notice
 - A gap that's exactly on a limit meets it. Sines and cosines can't be exact, so the comparison allows 10^-25 of a unit for each leg.

@@ -231,3 +231,39 @@ test "every angle of up to three marked parts is read as a model reads it, or re
     expect (text, read) == (text, model_angle(angle))
   }
 }
+
+type Reading = leg(Leg) | refused(BadLine)
+
+fn read_as_second_line(line: Str) -> Reading {
+  legs = read_legs("# Lot 7\n{line}", :ft) catch bad { return :refused(bad) }
+  :leg(legs[0])
+}
+
+test "zeros in front of a part change nothing, except that over two digits are never read" {
+  form = each(
+    "N _ E",
+    "N_°30'E",
+    "N 45 _ E",
+    "S 1-_-3 W",
+    "N 45 30 _ E",
+    `N 1°2'_.000125" E`,
+    "N _ X",
+    "N _ 60 E",
+    "N 90 _ 1 E",
+    "N _.5 E",
+    "N _ 2 3.4.5 E",
+  )
+  for number in 0..=130 {
+    plain = read_as_second_line("{form.replace("_", "{number}")} 00100")
+    for width in [1, 2, 3, 4, 6, 30] {
+      digits = number.zero_pad(width)
+      padded = read_as_second_line("{form.replace("_", digits)} 00100")
+      if digits.size > 2 { expect padded is :refused(BadLine { number: 2, .. }) }
+      if digits.size > 2 and plain is :leg(_) {
+        expect padded is :refused(bad) and bad.mistake.message.contains("at most two digits")
+      } else {
+        expect padded == plain
+      }
+    }
+  }
+}
