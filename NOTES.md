@@ -34,6 +34,7 @@
 - Neighboring legs whose deed bearings are exactly opposite overlap, whatever their distances and however the adjustment moves them, so in these rules the boundary touches itself. The last and first legs are neighbors, and only direction counts, so `N 0 W` is opposite `S 0 W`. A description's rounded calls are judged the same way.
 - Lines end with LF or CR LF. Any other line break that has text on both sides, such as a lone CR or a form feed, is refused, even in a comment, since it could hide a leg.
 - Decimal degrees are refused, since many calculators write 45°30' as 45.30.
+- A line is only told that its degrees, minutes and whole seconds have at most two digits if nothing else is wrong with it. So `N 4530 E 100` is told that it's over 90 degrees.
 - A distance has to be above 0, with no sign, exponent, comma or unit.
 - `--unit` converts nothing. It sets the labels, whether the area is also given in acres or hectares, and the places in a description's distances.
 - A line that begins exactly `# Adjusted by the compass rule, in m,` or `# Adjusted by the compass rule, in ft,` is a bad line, wherever it stands, if that isn't the unit in use, given or by default. The message names the `--unit` that would match, unless the line isn't UTF-8 or has an unusual line break. Other comments, an indented heading and the heading's start aren't checked.

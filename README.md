@@ -102,8 +102,9 @@ No rough area: with leg 4 run to the start, the unadjusted boundary would cross 
 ## Writing a deed
 Each line has a bearing, a space and a distance, and `#` starts a comment. A bearing is N or S, an
 angle of up to 90 degrees, and E or W. Minutes and seconds are optional, and only seconds can have
-a fraction. A due bearing can be just `N`, `East` and so on. Save the deed as UTF-8, with LF or
-CR LF line endings.
+a fraction. Degrees, minutes and whole seconds each have at most two digits, so write 0°30' as
+`0 30`, and not `0030`. A due bearing can be just `N`, `East` and so on. Save the deed as UTF-8,
+with LF or CR LF line endings.
 
 A deed needs at least 3 legs. Numbers can have 9 decimal places, and the perimeter and the start's
 coordinates can be up to a billion. Every pair of legs is compared, so 10,000 legs take under a
@@ -169,7 +170,8 @@ Proved, of a rough area:
 
 Only tested:
 - What one line says, including that an unusual line break is refused. Drawn legs are read back in
-  four notations, and 75,000 ways to write an angle are compared with a model.
+  four notations, and 75,000 ways to write an angle are compared with a model. The limit of two
+  digits is tried on each part of a bearing, with every number up to 130 and up to 30 digits.
 - That a leg's northing and easting are within the 10^-25 that's allowed. They're within a tenth of
   that of an independent 48-place value, for drawn legs and for the longest leg at 2,000 bearings.
 - Reading the options, passing them on, printing the report and rounding its figures, and the other

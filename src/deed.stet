@@ -16,6 +16,7 @@ pub table Mistake | message: Str {
   over_sixty      | "minutes and seconds have to be less than 60"
   over_ninety     | "a bearing can't be more than 90 degrees"
   bad_seconds     | "seconds have to be a number with at most 9 decimal places"
+  too_many_digits | "degrees, minutes and whole seconds each have at most two digits"
   bad_distance    | "the line has to end with a distance above 0 and up to 1000000000, with at most 9 decimal places"
   in_feet         | "this description is in ft, so it needs --unit ft"
   in_meters       | "this description is in m, so it needs --unit m"
@@ -144,20 +145,24 @@ fn read_bearing(text: Str) -> Bearing {
     fail Mistake.bad_bearing
   }
 
-  angle = read_angle(edit scanner)
+  degrees = eat_number(edit scanner, degree_marks)
+  minutes = eat_number(edit scanner, minute_marks)
+  seconds = eat_number(edit scanner, second_marks)
+  angle = read_angle(degrees, minutes, seconds)
   side: Side = match scanner.rest {
     "E" | "EAST" => :east
     "W" | "WEST" => :west
     else => fail Mistake.bad_bearing
   }
 
+  // 0030 may be 0°30' run together. This comes last, so that any other mistake is named first.
+  (whole_seconds, _) = seconds.cut('.')
+  if degrees.size > 2 or minutes.size > 2 or whole_seconds.size > 2 { fail Mistake.too_many_digits }
+
   Bearing { meridian, angle, side }
 }
 
-fn read_angle(edit scanner: scan.Scanner) -> Angle {
-  degrees_text = eat_number(edit scanner, degree_marks)
-  minutes_text = eat_number(edit scanner, minute_marks)
-  seconds_text = eat_number(edit scanner, second_marks)
+fn read_angle(degrees_text: Str, minutes_text: Str, seconds_text: Str) -> Angle {
   if degrees_text.is_empty() { fail Mistake.bad_bearing }
 
   // Many calculators write 45°30' as 45.30, so there's no safe way to read a fraction here.
