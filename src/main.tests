@@ -646,3 +646,11 @@ test "a bearing whose parts are run together is refused" with scenarios {
       == input_error("line 1: {message}")
   })
 }
+
+test "points after a bearing's letters aren't called a fraction" with scenarios {
+  written = "N. 45 E. 100\nS 45 E 100\nS 45 W 100\nN 45 W 100\n"
+  with_tool(() => {
+    expect run_command("--max-gap 0.1 --max-share 1:5000", input: written)
+      == input_error("line 1: expected a bearing and a distance, such as N 45 30 15 E 120.50")
+  })
+}
