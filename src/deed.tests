@@ -267,3 +267,21 @@ test "zeros in front of a part change nothing, except that over two digits are n
     }
   }
 }
+
+test "a point in the degrees or minutes is only called a fraction if it follows a digit" {
+  words = ["4", "45", ".", "..", ".4", "..45", "4.", "45..", "4.5", ".4.", ".4.5", "0030.5"]
+  (opening, mark) = (each("N", "N ", "South"), each(" ", "°", "-"))
+  ending = each(" E", "' 15.5 W", " E.")
+  for degrees in words {
+    for minutes in words {
+      angle = "{degrees}{mark}{minutes}"
+      if not angle.has('.') { continue }
+
+      is_fraction = "0123456789".char_list().any(digit => angle.contains("{digit}."))
+      mistake: Mistake = if is_fraction { :fraction } else { :bad_bearing }
+      line = "{opening}{angle}{ending} 100"
+      expect (line, read_as_second_line(line))
+        == (line, Reading.refused(BadLine { number: 2, mistake }))
+    }
+  }
+}
