@@ -166,7 +166,8 @@ fn read_angle(degrees_text: Str, minutes_text: Str, seconds_text: Str) -> Angle 
   if degrees_text.is_empty() { fail Mistake.bad_bearing }
 
   // Many calculators write 45°30' as 45.30, so there's no safe way to read a fraction here.
-  if degrees_text.has('.') or minutes_text.has('.') { fail Mistake.fraction }
+  if has_fraction(degrees_text) or has_fraction(minutes_text) { fail Mistake.fraction }
+  if degrees_text.has('.') or minutes_text.has('.') { fail Mistake.bad_bearing }
 
   degrees = degrees_text.to_int() else fail Mistake.over_ninety
   minutes = if minutes_text.is_empty() {
@@ -185,6 +186,9 @@ fn read_angle(degrees_text: Str, minutes_text: Str, seconds_text: Str) -> Angle 
   if degrees > 90 { fail Mistake.over_ninety }
   Angle.of(Seconds(degrees * 3600 + minutes * 60) + seconds) else fail Mistake.over_ninety
 }
+
+// Returns whether a point follows a digit. One that doesn't is more likely to be from `N.`.
+fn has_fraction(number: Str) -> Bool { number[number.skip(0, ".")..].has('.') }
 
 // Consumes a number if there is one, along with its mark and the spaces around them.
 fn eat_number(edit scanner: scan.Scanner, marks: [Text]) -> Text {
