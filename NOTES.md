@@ -1,8 +1,7 @@
 # Notes
 
 ## Open questions about the spec
-- **Should a deed get a rough area if its rough boundary crosses or touches itself?** The ticket makes no exception, but rule 4 forbids any area for such a boundary, and its lobes could cancel to a figure far too small. I kept rule 4, so it gets its offending legs and no rough area.
-- **What if the last leg already begins on the starting point?** Run to the start, it has no length. I treated it like a leg that the adjustment shrinks to nothing, so it's an offending leg, and there's no rough area.
+None.
 
 ## Rules that must always hold
 1. My deed is adjusted only if its gap meets both of my limits, as a distance and as a share of the perimeter. Rounding for display never decides that.
@@ -15,7 +14,7 @@
 8. A description has one call for each leg of my deed, in order, and each differs from the adjusted leg only by its rounding.
 9. I never get a description of a deed that's over my limits, or that crosses or touches itself.
 10. A rough area never makes a deed pass. One that's over my limits still exits with 1, and gets no corners and no description.
-11. The rough area comes from my deed's own calls, with no correction. It's the same wherever I start, and whichever limit the deed misses.
+11. The rough area comes from my deed's own calls, with no correction. It's the same whatever coordinates I give the start, and whichever limit the deed misses.
 12. I never get corners or a description for a deed with exactly opposite neighboring calls, and no description has such a pair.
 13. A description with its heading is never read in another unit.
 14. A bearing with more than two whole digits in any part is refused by its line's number.
@@ -48,4 +47,5 @@
 - If standard output is a closed pipe, a description exits with 4, and says why. A report ends quietly with 141.
 - `--rough-area` only affects a deed that's over a limit, with or without `--describe`. Its rough boundary has the corners that the calls give, kept to a billionth, with the last leg run straight to the start, whatever that leg's own call says.
 - If the rough boundary is simple, the report says "so there are no corners.", and ends with a blank line and the Rough area line, which names the last leg. Its figures have the units, rounding and accuracy of the Area line's.
-- The rough boundary is judged for touches as an adjusted one is, but by its corners alone, and not by the deed's bearings. If it isn't simple, the report still says "so there are no corners or area.", and ends with a blank line, a line that begins "No rough area:" and the offending legs. The last leg is shown there as "run to the start", in place of its call. The exit code is still 1.
+- The rough boundary is judged for touches as an adjusted one is, but by its corners alone, and not by the deed's bearings. If it isn't simple, there's no rough area, however small the loop. The report still says "so there are no corners or area.", and ends with a blank line, a line that begins "No rough area:" and the offending legs. The last leg is shown there as "run to the start", in place of its call. The exit code is still 1.
+- A last leg that already begins on the starting point has no length when it's run to the start. So it's an offending leg, and there's no rough area.

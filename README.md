@@ -89,6 +89,10 @@ Not adjusted: the misclosure is too large, so there are no corners.
 Rough area  62319.5551 sq ft (1.4307 acres), unadjusted, with leg 4 run to the start
 ```
 
+**A rough area can be far out.** It depends on which leg is last: `N 100, E 100, S 110, W 100` gets
+10,500 sq ft, and `W 100, N 100, E 100, S 110` gets 10,000. A wrong or missing call can put it far
+from the true area, with only the misclosure to warn you.
+
 The corners are taken just as the calls give them, and the last leg is run straight to the start,
 whatever its own call says. If that boundary would cross or touch itself, you get its offending legs
 and no area. That includes a last leg that already begins on the start, since it's left no length.
@@ -159,7 +163,7 @@ Proved, of a description:
 
 Proved, of a rough area:
 - Each corner is where the calls before it lead, to the nearest billionth and with no correction,
-  and the last leg ends on the start. The start and the limits play no part in them.
+  and the last leg ends on the start. The start's coordinates and the limits play no part in them.
 - That boundary counts as simple exactly when no two of its legs touch, going by its corners and not
   the deed's bearings. Its offending legs are listed as an adjusted boundary's are, and keeping
   corners to a billionth never hides a touch.

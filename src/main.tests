@@ -481,7 +481,8 @@ test "a last leg that can't be read is refused, though a rough area wouldn't use
   })
 }
 
-test "the rough area is the same from any start, and whichever limit is missed" with scenarios {
+test "the rough area is the same from any coordinates, and whichever limit is missed"
+    with scenarios {
   missed = each("--max-gap 0 --max-share 1:1", "--max-gap 9 --max-share 1:10001")
   start = each("", "--north 1000000000 --east -999999999.999999999")
   with_tool(() => {
@@ -489,6 +490,15 @@ test "the rough area is the same from any start, and whichever limit is missed" 
     expect ran.exit_code == 1
     expect ran.stdout.lines().last()
       == "Rough area  59988.0000 sq ft (1.3771 acres), unadjusted, with leg 4 run to the start"
+  })
+}
+
+test "the rough area depends on which leg is last" with scenarios {
+  (written, area) =
+    each(("N 100\nE 100\nS 110\nW 100", 10_500), ("W 100\nN 100\nE 100\nS 110", 10_000))
+  with_tool(() => {
+    ran = run_command("{limits} --rough-area", input: written)
+    expect ran.stdout.contains("\nRough area  {area}.0000 sq ft")
   })
 }
 

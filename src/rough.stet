@@ -1,5 +1,5 @@
 // A deed's rough boundary: its own calls with no correction, and the last leg run to the start.
-// It's drawn from 0, 0, so neither the user's start nor the limits can affect it.
+// It's drawn from 0, 0, so neither the start's coordinates nor the limits can affect it.
 import ./geometry { Point }
 import ./lengths { fine_per_billionth }
 import ./parcel { Contact, Parcel }
