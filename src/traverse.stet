@@ -56,4 +56,8 @@ pub fn Traverse.new(legs: [Leg]) -> Traverse {
   Traverse { steps, perimeter, gap }
 }
 
-pub fn Traverse.bearings(self) -> List<Bearing> { @steps.map(step => step.bearing) }
+pub fn Traverse.bearings(self) -> List<Bearing> {
+  claim result.size == @steps.size and every at, step in @steps { result[at] == step.bearing }
+
+  @steps.map(step => step.bearing)
+}
