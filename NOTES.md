@@ -32,7 +32,7 @@ None.
 - Neighboring legs may run straight on, but may not double back along each other, which they do if the far end of either touches the other. So a leg of two billionths or less, or one that the adjustment shrinks to nothing, is an offending leg.
 - Neighboring legs whose deed bearings are exactly opposite overlap, whatever their distances and however the adjustment moves them, so in these rules the boundary touches itself. The last and first legs are neighbors, and only direction counts, so `N 0 W` is opposite `S 0 W`. A description's rounded calls are judged the same way.
 - Lines end with LF or CR LF. Any other line break that has text on both sides, such as a lone CR or a form feed, is refused, even in a comment, since it could hide a leg.
-- Decimal degrees are refused, since many calculators write 45°30' as 45.30. A line is told that degrees and minutes have to be whole only if a point follows a digit in one of them. Any other point there, as in `N. 45 E. 100` or `N.45 E 100`, gets "expected a bearing and a distance".
+- Decimal degrees are refused, since many calculators write 45°30' as 45.30. A line is told that degrees and minutes have to be whole only if a point follows a digit in one of them. Any other point there, as in `N. 45 E. 100` or `N.45 E 100`, gets "expected a bearing and a distance". So does `N. 45 30.5 E 100`, whose stray point takes the place of the degrees.
 - A line is only told that its degrees, minutes and whole seconds have at most two digits if nothing else is wrong with it. So `N 4530 E 100` is told that it's over 90 degrees.
 - A distance has to be above 0, with no sign, exponent, comma or unit.
 - `--unit` converts nothing. It sets the labels, whether the area is also given in acres or hectares, and the places in a description's distances.
