@@ -1,16 +1,15 @@
-import ./bearing { Angle, Bearing, right_angle }
+import ./bearing { Angle }
 import ./closure { MaxGap, Parts, Share }
-import ./deed { Leg }
-import ./helpers { traverse_of }
+import ./helpers { offenders, traverse_of, turned }
 import ./lengths
 
 fn adjust_within(traverse: Traverse, max_gap: MaxGap, one_in: Parts) -> Outcome {
   adjust(traverse, Limits { max_gap, max_share: Share { one_in } }, Start { north: 0, east: 0 })
 }
 
-fn offenders(outcome: Outcome) -> List<Int> {
-  :not_simple(contacts) = outcome else return []
-  contacts.map(contact => contact.leg + 1)
+fn contacts_within(traverse: Traverse, max_gap: MaxGap, one_in: Parts) -> List<Contact> {
+  :not_simple(contacts) = adjust_within(traverse, max_gap, one_in) else panic("it isn't rejected")
+  contacts
 }
 
 test "the gap has to meet both limits" {
@@ -25,22 +24,22 @@ test "it's the adjusted boundary that has to be simple" {
   expect adjust_within(traverse_of("N 45 E 141.42; S 99.98; W 100.05"), 1, 100) is :adjusted(_)
 
   // As measured, a notch stops 0.01 short of the first leg. The correction carries it across.
-  notched = traverse_of("N 100; E 50; S 40; W 49.99; S 20; E 49.99; S 40; W 49.5")
-  expect offenders(adjust_within(notched, 1, 100)) == [1, 4, 6]
+  near_miss = traverse_of("N 100; E 50; S 40; W 49.99; S 20; E 49.99; S 40; W 49.5")
+  expect offenders(contacts_within(near_miss, 1, 100)) == [1, 4, 6]
 }
 
 test "legs that all run one way shrink to a point, and get no area" {
-  expect offenders(adjust_within(traverse_of("N 1; N 2; N 3"), 6, 1)) == [1, 2, 3]
+  expect offenders(contacts_within(traverse_of("N 1; N 2; N 3"), 6, 1)) == [1, 2, 3]
 }
 
 test "due bearings are opposite however they're lettered" {
   (north, south) = (each("N", "N 0 W"), each("S", "S 0 W"))
   upward = traverse_of("N 100; E 50; {north} 20; {south} 20; E 50; S 100; W 100.01")
-  expect offenders(adjust_within(upward, 1, 1)) == [3, 4]
+  expect offenders(contacts_within(upward, 1, 1)) == [3, 4]
 
   (east, west) = (each("E", "S 90 E"), each("W", "S 90 W"))
   sideways = traverse_of("E 100; N 50; {east} 20; {west} 20; N 50; W 100; S 100.01")
-  expect offenders(adjust_within(sideways, 1, 1)) == [3, 4]
+  expect offenders(contacts_within(sideways, 1, 1)) == [3, 4]
 }
 
 test "bearings that are a billionth of a second from opposite are judged by their corners" {
@@ -54,28 +53,18 @@ test "a deed that doubles back is judged by its limits first" {
   expect adjust_within(lot, 0.009, 1) is :over_limits
 }
 
-// Builds a traverse of right angles, turned by `angle`. Each leg is some quarter turns from that.
-fn turned(angle: Angle, legs: [(Int, lengths.Distance)]) -> Traverse {
-  bearings = [
-    Bearing { meridian: :north, angle, side: :east },
-    Bearing { meridian: :south, angle: right_angle - angle, side: :east },
-    Bearing { meridian: :south, angle, side: :west },
-    Bearing { meridian: :north, angle: right_angle - angle, side: :west },
-  ]
-  Traverse(legs.map(((quarters, distance)) => Leg { bearing: bearings[quarters], distance }))
-}
-
-fn notched(angle: Angle, depth: lengths.Distance) -> Traverse {
+// A lot that's 50 wide, with a notch that reaches `depth` toward its first leg.
+fn turned_notch(angle: Angle, depth: lengths.Distance) -> Traverse {
   turned(angle, [(0, 100), (1, 50), (2, 40), (3, depth), (2, 20), (1, depth), (2, 40), (3, 50)])
 }
 
 test "rounding never hides a touch, at any bearing" (angle: Angle) {
-  expect offenders(adjust_within(notched(angle, 50), 0, 1)) == [1, 4, 5, 6]
+  expect offenders(contacts_within(turned_notch(angle, 50), 0, 1)) == [1, 4, 5, 6]
 
   spike = turned(angle, [(0, 130), (2, 30), (1, 50), (2, 100), (3, 50)])
-  expect offenders(adjust_within(spike, 0, 1)) == [1, 2, 3]
+  expect offenders(contacts_within(spike, 0, 1)) == [1, 2, 3]
 }
 
 test "a miss by five billionths isn't a touch, at any bearing" (angle: Angle) {
-  expect adjust_within(notched(angle, 49.999_999_995), 0, 1) is :adjusted(_)
+  expect adjust_within(turned_notch(angle, 49.999_999_995), 0, 1) is :adjusted(_)
 }

@@ -1,6 +1,5 @@
-import ./bearing { Angle, Bearing, right_angle }
-import ./deed { Leg }
-import ./helpers { traverse_of }
+import ./bearing { Angle }
+import ./helpers { traverse_of, turned }
 
 test "a gap on a limit meets it, and one a hair over doesn't" {
   lot = traverse_of("N 300.03; E 199.96; S 299.97; W 200.04")
@@ -10,13 +9,7 @@ test "a gap on a limit meets it, and one a hair over doesn't" {
 }
 
 test "the same holds however the parcel is turned" (angle: Angle) {
-  across = right_angle - angle
-  lot = Traverse([
-    Leg { bearing: Bearing { meridian: :north, angle, side: :east }, distance: 300.03 },
-    Leg { bearing: Bearing { meridian: :south, angle: across, side: :east }, distance: 199.96 },
-    Leg { bearing: Bearing { meridian: :south, angle, side: :west }, distance: 299.97 },
-    Leg { bearing: Bearing { meridian: :north, angle: across, side: :west }, distance: 200.04 },
-  ])
+  lot = turned(angle, [(0, 300.03), (1, 199.96), (2, 299.97), (3, 200.04)])
   expect meets_distance(lot, 0.1) and not meets_distance(lot, 0.099_999_999)
   expect meets_share(lot, Share { one_in: 10_000 })
     and not meets_share(lot, Share { one_in: 10_001 })

@@ -1,12 +1,13 @@
 import ./bearing { Bearing }
 import ./closure { MaxGap, Share }
+import ./helpers { deed_of }
 import ./lengths
 
 const origin = Start { north: 0, east: 0 }
 
 // Returns the calls for a deed that has semicolons between its legs, and that has to be accepted.
 fn calls_of(text: Str, max_gap: MaxGap, one_in: Int = 1, unit: Unit = :ft) -> List<Text>? {
-  legs = deed.read_legs(text.replace(";", "\n"), unit)
+  legs = deed.read_legs(deed_of(text), unit)
   limits = Limits { max_gap, max_share: Share { one_in } }
   :adjusted(found) = adjustment.adjust(Traverse(legs), limits, origin) else panic("it's refused")
   description = try describe(legs, found, limits, origin, unit)
@@ -14,20 +15,20 @@ fn calls_of(text: Str, max_gap: MaxGap, one_in: Int = 1, unit: Unit = :ft) -> Li
 }
 
 // A notch that stops short of the first leg, by as much as `depth` is less than 100.
-fn notched(depth: Str) -> Text {
+fn notched_square(depth: Str) -> Text {
   "E 100; N 100; W 40; S {depth}; W 20; N {depth}; W 40; S 100"
 }
 
 test "the fewest extra places that keep the boundary simple are used, up to four" {
   depth = each("99.99", "99.999", "99.9999", "99.99999", "99.999999")
-  expect calls_of(notched(depth), 0)?.get(3) == "S 00°00'00\" E {depth}"
-  expect calls_of(notched("99.9999999"), 0) is none
+  expect calls_of(notched_square(depth), 0)?.get(3) == "S 00°00'00\" E {depth}"
+  expect calls_of(notched_square("99.9999999"), 0) is none
 }
 
 test "meters have one place more" {
   depth = each("99.999", "99.9999999")
-  expect calls_of(notched(depth), 0, unit: :m)?.get(3) == "S 00°00'00\" E {depth}"
-  expect calls_of(notched("99.99999999"), 0, unit: :m) is none
+  expect calls_of(notched_square(depth), 0, unit: :m)?.get(3) == "S 00°00'00\" E {depth}"
+  expect calls_of(notched_square("99.99999999"), 0, unit: :m) is none
 }
 
 test "either limit can call for more places" {

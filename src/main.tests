@@ -1,5 +1,6 @@
 // These tests run the real main on a simulated machine.
 import server/scenarios { CommandResult, run_command, start_command }
+import ./helpers { deed_of }
 
 const lot = """
   # Lot 7
@@ -66,10 +67,8 @@ test "a deed over its limits gets only its misclosure" with scenarios {
 
 test "only the limit that's missed is named" with scenarios {
   with_tool(() => {
-    expect run_command(
-      "{limits}",
-      input: "N 3000.1; E 200.000000001; S 3000; W 200".replace(";", "\n"),
-    ).stdout.ends_with("area.\n  The gap of 0.100000001 ft is over the limit of 0.1 ft.\n")
+    expect run_command(limits, input: deed_of("N 3000.1; E 200.000000001; S 3000; W 200")).stdout
+      .ends_with("area.\n  The gap of 0.100000001 ft is over the limit of 0.1 ft.\n")
     expect run_command("lot --max-gap 1 --max-share 1:20000").stdout
       .ends_with("area.\n  The gap is more than 1:20000 of the perimeter.\n")
   })
@@ -306,7 +305,7 @@ test "any refusal is the same with --describe, even if rounding would mend the d
     ("N 100; S 100", 2),
     ("N 130; S 30; E 50; S 100; W 50", 3),
   )
-  input = legs.replace(";", "\n")
+  input = deed_of(legs)
   with_tool(() => {
     refusal = run_command("--max-gap 0 --max-share 1:1", input: input)
     expect refusal.exit_code == exit_code
@@ -463,7 +462,7 @@ test "--rough-area changes nothing for a deed that meets its limits or can't be 
     // Only the correction carries this notch across, so its rough boundary is simple.
     ("N 100; E 50; S 40; W 49.999; S 20; E 49.999; S 40; W 49.95", 3),
   )
-  input = legs.replace(";", "\n")
+  input = deed_of(legs)
   options = "--max-gap 0.1 --max-share 1:5000{each("", " --describe")}"
   with_tool(() => {
     usual = run_command(options, input: input)

@@ -1,4 +1,4 @@
-import ./helpers { point }
+import ./helpers { offenders, point }
 import ./lengths
 
 fn ring(corners: [(Int, Int)]) -> List<Point> {
@@ -6,9 +6,7 @@ fn ring(corners: [(Int, Int)]) -> List<Point> {
   points + [points[0]]
 }
 
-fn offenders(corners: [(Int, Int)]) -> List<Int> {
-  find_contacts(ring(corners), []).map(contact => contact.leg + 1)
-}
+fn ring_contacts(corners: [(Int, Int)]) -> List<Contact> { find_contacts(ring(corners), []) }
 
 test "a concave boundary with a straight run of legs is simple" {
   corners = ring([(0, 0), (2, 0), (4, 0), (4, 4), (2, 1), (0, 4)])
@@ -38,13 +36,13 @@ test "a bow tie names the two legs that cross" {
 }
 
 test "a corner on another leg, or on another corner, is a touch" {
-  expect offenders([(0, 0), (4, 0), (4, 4), (2, 0), (0, 4)]) == [1, 3, 4]
-  expect offenders([(0, 0), (2, 2), (4, 0), (4, 4), (2, 2), (0, 4)]) == [1, 2, 4, 5]
+  expect offenders(ring_contacts([(0, 0), (4, 0), (4, 4), (2, 0), (0, 4)])) == [1, 3, 4]
+  expect offenders(ring_contacts([(0, 0), (2, 2), (4, 0), (4, 4), (2, 2), (0, 4)])) == [1, 2, 4, 5]
 }
 
 test "a flat boundary, or one that has shrunk to a point, isn't simple" {
-  expect offenders([(0, 0), (1, 1), (2, 2)]) == [1, 2, 3]
-  expect offenders([(0, 0), (0, 0), (0, 0)]) == [1, 2, 3]
+  expect offenders(ring_contacts([(0, 0), (1, 1), (2, 2)])) == [1, 2, 3]
+  expect offenders(ring_contacts([(0, 0), (0, 0), (0, 0)])) == [1, 2, 3]
 }
 
 // The model marks points along each leg. On a grid of 3 by 3, two legs can only cross at a
@@ -75,7 +73,7 @@ type Corners = List<(Small, Small)> where 3 <= it.size <= 7
 
 test "the offending legs agree with a model" (drawn: Corners) {
   corners = drawn.map(((north, east)) => (Int(north), Int(east)))
-  expect offenders(corners) == model_offenders(corners)
+  expect offenders(ring_contacts(corners)) == model_offenders(corners)
 }
 
 // Neighbors touch if they share more than their corner, or if one of them is only that corner.
@@ -101,7 +99,7 @@ fn model_contacts(corners: [(Int, Int)]) -> List<Contact> {
 
 test "the leg that's named beside each offending one agrees with a model" (drawn: Corners) {
   corners = drawn.map(((north, east)) => (Int(north), Int(east)))
-  expect find_contacts(ring(corners), []) == model_contacts(corners)
+  expect ring_contacts(corners) == model_contacts(corners)
 }
 
 // A triangle, with a short leg partway along its first side.

@@ -1,11 +1,11 @@
 import ./bearing { Bearing }
 import ./deed { Leg }
-import ./helpers { point, traverse_of }
+import ./helpers { offenders, point, traverse_of }
 import ./lengths { Length }
 
-fn offenders(legs: Str) -> List<Int> {
-  :not_simple(contacts) = boundary(traverse_of(legs)) else return []
-  contacts.map(contact => contact.leg + 1)
+fn rough_contacts(legs: Str) -> List<Contact> {
+  :not_simple(contacts) = boundary(traverse_of(legs)) else panic("it isn't rejected")
+  contacts
 }
 
 test "the corners are where the calls lead, and the last leg runs to the start" {
@@ -29,22 +29,22 @@ test "the last leg's own call makes no difference" (bearing: Bearing, distance: 
 }
 
 test "legs that cross or touch are named, including the one that's run to the start" {
-  expect offenders("N 100; E 50; S 50; W 100; S 50; E 10") == [1, 4]
-  expect offenders("N 100; E 50; S 50; W 50; S 45 E 50; W 10") == [1, 4, 5]
+  expect offenders(rough_contacts("N 100; E 50; S 50; W 100; S 50; E 10")) == [1, 4]
+  expect offenders(rough_contacts("N 100; E 50; S 50; W 50; S 45 E 50; W 10")) == [1, 4, 5]
 
   // The deed's own last call would keep clear.
-  expect offenders("N 100; E 100; N 100; E 10") == [2, 4]
+  expect offenders(rough_contacts("N 100; E 100; N 100; E 10")) == [2, 4]
 }
 
 test "a last call that would cross isn't an offense, since it isn't followed" {
-  expect offenders("N 100; E 100; S 90; W 150") == []
+  expect boundary(traverse_of("N 100; E 100; S 90; W 150")) is :simple(_)
 }
 
 test "nor is a last call that's opposite one of its neighbors" {
-  expect offenders("N 100; E 100; S 90; {each("N", "S")} 5") == []
+  expect boundary(traverse_of("N 100; E 100; S 90; {each("N", "S")} 5")) is :simple(_)
 }
 
 test "a flat boundary isn't simple, and nor is one whose last leg has no length" {
-  expect offenders("N 1; N 2; E 3") == [1, 2, 3]
-  expect offenders("N 100; E 100; S 100; W 100; N 5") == [1, 4, 5]
+  expect offenders(rough_contacts("N 1; N 2; E 3")) == [1, 2, 3]
+  expect offenders(rough_contacts("N 100; E 100; S 100; W 100; N 5")) == [1, 4, 5]
 }
