@@ -36,7 +36,7 @@ test "a bearing that rounds to 0 degrees ends in E, and one that rounds to 90 be
   expect call_to(aside, -100, 0) == `N 90°00'00" W 100`
 }
 
-test "a bearing that's a second from those keeps its own letters" {
+test "a bearing that's a second from 0 or 90 degrees keeps its own letters" {
   expect call_to(-100, -0.0003, 0) == `S 00°00'01" W 100`
   expect call_to(-0.0003, -100, 0) == `S 89°59'59" W 100`
 }
@@ -66,7 +66,7 @@ test "the longest legs round the right way, two billionths to either side of a h
   expect rounded_angle(north - 2, east + 2, places) == below + step
 }
 
-test "and so do the longest legs that are right beside a rounded angle" (
+test "the longest legs get the rounded angle that they're right beside" (
   angle: Angle,
   places: Places,
 ) {

@@ -8,7 +8,7 @@ test "a gap on a limit meets it, and one a hair over doesn't" {
     and not meets_share(lot, Share { one_in: 10_001 })
 }
 
-test "the same holds however the parcel is turned" (angle: Angle) {
+test "a gap on a limit meets it, and one a hair over doesn't, at any bearing" (angle: Angle) {
   lot = turned(angle, [(0, 300.03), (1, 199.96), (2, 299.97), (3, 200.04)])
   expect meets_distance(lot, 0.1) and not meets_distance(lot, 0.099_999_999)
   expect meets_share(lot, Share { one_in: 10_000 })

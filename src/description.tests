@@ -25,13 +25,13 @@ test "the fewest extra places that keep the boundary simple are used, up to four
   expect calls_of(notched_square("99.9999999"), 0) is none
 }
 
-test "meters have one place more" {
+test "a description in meters has one place more than one in feet" {
   depth = each("99.999", "99.9999999")
   expect calls_of(notched_square(depth), 0, unit: :m)?.get(3) == "S 00°00'00\" E {depth}"
   expect calls_of(notched_square("99.99999999"), 0, unit: :m) is none
 }
 
-test "either limit can call for more places" {
+test "either limit can give a description more places" {
   // To two places, the gap is 0.01 in 320.01.
   lot = "N 100.004; E 60; S 50.006; S 49.998; W 60"
   expect calls_of(lot, 0.01, 32_001)?.get(0) == `N 00°00'00" E 100.00`
@@ -39,7 +39,7 @@ test "either limit can call for more places" {
   expect calls_of(lot, 0.01, 32_002)?.get(0) == `N 00°00'00" E 100.004`
 }
 
-test "each try is rounded afresh, and not from the one with more places" {
+test "each rounding is made from the corners, and not from one with more places" {
   expect calls_of("N 10.0049; E 10; S 10.0049; W 10", 0)?.get(0) == `N 00°00'00" E 10.00`
 }
 
@@ -48,7 +48,7 @@ test "a leg that would round to nothing gets more places, and is never dropped" 
   expect calls_of("N 10; E 0.0000004; E 10; S 10; W 10.0000004", 1) is none
 }
 
-test "so does a perimeter that would round to more than the longest" {
+test "a perimeter that would round to more than the longest gets more places" {
   lot = "N 250000000.005; E 249999999.995; S 250000000.005; W 249999999.995"
   expect calls_of(lot, 0)?.get(0) == `N 00°00'00" E 250000000.005`
 }

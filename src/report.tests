@@ -39,7 +39,7 @@ test "a misclosure that ends in a half is rounded away from zero" {
     == "Misclosure  0.1235 ft (north 0.1235, east 0.0000)"
 }
 
-test "so is a part of it, when slanting legs cancel" {
+test "a misclosure's north part on a half is rounded away from zero, when slanting legs cancel" {
   expect misclosure_line("N 20 E 100; E 100; S 20 W 70; S 20 W 30; N 0.00005; W 100")
     == "Misclosure  0.0001 ft (north 0.0001, east 0.0000)"
 }

@@ -40,7 +40,7 @@ test "a last call that would cross isn't an offense, since it isn't followed" {
   expect boundary(traverse_of("N 100; E 100; S 90; W 150")) is :simple(_)
 }
 
-test "nor is a last call that's opposite one of its neighbors" {
+test "a last call that's opposite a neighbor isn't an offense, since it isn't followed" {
   expect boundary(traverse_of("N 100; E 100; S 90; {each("N", "S")} 5")) is :simple(_)
 }
 

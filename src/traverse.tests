@@ -95,7 +95,7 @@ test "any leg is well within the allowance of 10^-25" (leg: Leg) {
   expect worst_error(leg, halves()) <= tested_error
 }
 
-test "so is the longest leg, at each whole degree, just beside it, and in between" {
+test "the longest leg is well within the allowance, at, beside and between whole degrees" {
   var angles = List<Int>(), rng = random.new(1)
   for degrees in 0..=90 {
     for nudge in [-1, 0, 1] { angles.push(degrees * 3_600_000_000_000 + nudge) }
