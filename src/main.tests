@@ -2,18 +2,35 @@
 import server/scenarios { CommandResult, run_command, start_command }
 import ./helpers { deed_of }
 
-const lot = """
-  # Lot 7
+// The machine also has this in a file of the same name.
+const rectangle = """
+  # A rectangle
   N 300.03
   N 90 E 199.96
   S 00°00'00" W 299.97
   West 200.04
   """
 
-const limits = "--max-gap 0.1 --max-share 1:10000"
+// The rectangle's gap is exactly on both of these.
+const tight_limits = "--max-gap 0.1 --max-share 1:10000"
+
+// The example in README.md.
+const lot_7 = """
+  # Lot 7
+  N 12°30'00" E  310.25   # to an iron pin
+  S 78 15 30 E   205.10
+
+  S 10-05 W      297.75
+  N 81 35 W      218.15
+
+  """
+
+const lot_7_options = "--max-gap 0.25 --max-share 1:5000 --north 5000 --east 2000"
+
+const usual_limits = "--max-gap 0.1 --max-share 1:5000"
 
 fn with_tool(scene: fn()) {
-  scenarios.run(main, autostart: false, files: [("lot", lot)], scene)
+  scenarios.run(main, autostart: false, files: [("rectangle", rectangle)], scene)
 }
 
 fn input_error(message: Str) -> CommandResult {
@@ -41,7 +58,7 @@ test "a deed within its limits gets corners and an area" with scenarios {
 
     """
   with_tool(() => {
-    expect run_command("lot {limits} --north 5000 --east -1000.5")
+    expect run_command("rectangle {tight_limits} --north 5000 --east -1000.5")
       == CommandResult { stdout: expected }
   })
 }
@@ -60,16 +77,17 @@ test "a deed over its limits gets only its misclosure" with scenarios {
 
     """
   with_tool(() => {
-    expect run_command("lot --max-gap 0.099999 --max-share 1:10001 --unit m")
+    expect run_command("rectangle --max-gap 0.099999 --max-share 1:10001 --unit m")
       == CommandResult { exit_code: 1, stdout: expected }
   })
 }
 
 test "only the limit that's missed is named" with scenarios {
+  written = deed_of("N 3000.1; E 200.000000001; S 3000; W 200")
   with_tool(() => {
-    expect run_command(limits, input: deed_of("N 3000.1; E 200.000000001; S 3000; W 200")).stdout
+    expect run_command(tight_limits, input: written).stdout
       .ends_with("area.\n  The gap of 0.100000001 ft is over the limit of 0.1 ft.\n")
-    expect run_command("lot --max-gap 1 --max-share 1:20000").stdout
+    expect run_command("rectangle --max-gap 1 --max-share 1:20000").stdout
       .ends_with("area.\n  The gap is more than 1:20000 of the perimeter.\n")
   })
 }
@@ -89,65 +107,60 @@ test "a boundary that isn't simple gets its offending legs, and no area" with sc
 
     """
   with_tool(() => {
-    expect run_command(limits, input: "N 130\nS 30\nE 50\nS 100\nW 50")
+    expect run_command(tight_limits, input: "N 130\nS 30\nE 50\nS 100\nW 50")
       == CommandResult { exit_code: 3, stdout: expected }
   })
 }
 
 test "an area in meters is also given in hectares" with scenarios {
   with_tool(() => {
-    expect run_command("lot {limits} --unit m").stdout
+    expect run_command("rectangle {tight_limits} --unit m").stdout
       .ends_with("Area  59999.9987 sq m (6.0000 ha)\n")
   })
 }
 
 test "a deed comes from a file or standard input" with scenarios {
   with_tool(() => {
-    expect run_command(limits, input: lot) == run_command("lot {limits}")
-    expect run_command("- {limits}", input: lot) == run_command("lot {limits}")
+    expect run_command(tight_limits, input: rectangle) == run_command("rectangle {tight_limits}")
+    expect run_command("- {tight_limits}", input: rectangle)
+      == run_command("rectangle {tight_limits}")
   })
 }
 
 test "input that can't be read is refused" with scenarios {
   with_tool(() => {
-    expect run_command("x {limits}") == input_error(`"x": no such file or folder`)
-    expect run_command(limits, input: "N 1\n\nN 91 E 1")
+    expect run_command("x {tight_limits}") == input_error(`"x": no such file or folder`)
+    expect run_command(tight_limits, input: "N 1\n\nN 91 E 1")
       == input_error("line 3: a bearing can't be more than 90 degrees")
-    expect run_command(limits, input: "") == input_error("a boundary needs at least 3 legs")
+    expect run_command(tight_limits, input: "") == input_error("a boundary needs at least 3 legs")
     scenarios.write_file("latin", [0x4e, 0xb0])
-    expect run_command("latin {limits}") == input_error("line 1: the deed isn't UTF-8 text")
+    expect run_command("latin {tight_limits}") == input_error("line 1: the deed isn't UTF-8 text")
   })
 }
 
 test "both limits have to be given, and make sense" with scenarios {
   with_tool(() => {
-    expect run_command("lot --max-share 1:2") == input_error("--max-gap is needed (see --help)")
-    expect run_command("lot --max-gap 1") == input_error("--max-share is needed (see --help)")
-    expect run_command("lot --max-gap -1 --max-share 1:2")
+    expect run_command("rectangle --max-share 1:2")
+      == input_error("--max-gap is needed (see --help)")
+    expect run_command("rectangle --max-gap 1") == input_error("--max-share is needed (see --help)")
+    expect run_command("rectangle --max-gap -1 --max-share 1:2")
       == input_error("--max-gap: can't be negative (see --help)")
-    expect run_command("lot --max-gap 1 --max-share 2")
+    expect run_command("rectangle --max-gap 1 --max-share 2")
       == input_error("--max-share must be a ratio such as 1:10000 (see --help)")
   })
 }
 
 test "a reader that goes away ends the tool with 141" with scenarios {
   with_tool(() => {
-    process = start_command("lot {limits}")
+    process = start_command("rectangle {tight_limits}")
     process.close_output()
     expect process.wait_for_exit(1m) == 141
   })
 }
 
 test "a description has the adjusted calls and monuments, and its own figures" with scenarios {
-  written = [
-    "# Lot 7",
-    `N 12°30'00" E  310.25   # to an iron pin  `,
-    "S 78 15 30 E   205.10",
-    "",
-    "S 10-05 W      297.75\t#to a stone, #4\r",
-    "N 81 35 W      218.15",
-    "# 1.5 acres, more or less\n",
-  ]
+  written = lot_7.replace("iron pin", "iron pin  ").replace("297.75", "297.75\t#to a stone, #4\r")
+    + "# 1.5 acres, more or less\n"
   described = """
     # Adjusted by the compass rule, in ft, from north 5000.0000, east 2000.0000
     N 12°29'52" E 310.27 # to an iron pin
@@ -178,11 +191,10 @@ test "a description has the adjusted calls and monuments, and its own figures" w
     Area  64276.5254 sq ft (1.4756 acres)
 
     """
-  options = "--max-gap 0.25 --max-share 1:5000 --north 5000 --east 2000"
   with_tool(() => {
-    scenarios.write_file("lot.txt", written.join("\n"))
-    expect run_command("lot.txt {options} --describe") == CommandResult { stdout: described }
-    expect run_command(options, input: described) == CommandResult { stdout: fed_back }
+    scenarios.write_file("lot.txt", written)
+    expect run_command("lot.txt {lot_7_options} --describe") == CommandResult { stdout: described }
+    expect run_command(lot_7_options, input: described) == CommandResult { stdout: fed_back }
   })
 }
 
@@ -263,7 +275,7 @@ test "a description gets more places if it would touch itself" with scenarios {
 
     """
   with_tool(() => {
-    expect run_command("--max-gap 0.1 --max-share 1:5000 --describe", input: written)
+    expect run_command("{usual_limits} --describe", input: written)
       == CommandResult { stdout: expected }
   })
 }
@@ -272,7 +284,7 @@ test "there's no description if four more places aren't enough" with scenarios {
   written = "E 100\nN 100\nW 40\nS 99.9999996\nW 20\nN 99.9999996\nW 40\nS 100\n"
   stderr = "traverse: no rounded calls meet the limits and stay simple\n"
   with_tool(() => {
-    expect run_command("--max-gap 0.1 --max-share 1:5000 --describe", input: written)
+    expect run_command("{usual_limits} --describe", input: written)
       == CommandResult { exit_code: 5, stderr }
   })
 }
@@ -292,7 +304,7 @@ test "a deed that's over its limits gets its report, and no description" with sc
 
     """
   with_tool(() => {
-    expect run_command("--max-gap 0.1 --max-share 1:5000 --describe", input: written)
+    expect run_command("{usual_limits} --describe", input: written)
       == CommandResult { exit_code: 1, stdout: expected }
   })
 }
@@ -315,7 +327,7 @@ test "any refusal is the same with --describe, even if rounding would mend the d
 
 test "a description whose reader goes away exits with 4" with scenarios {
   with_tool(() => {
-    process = start_command("lot {limits} --describe")
+    process = start_command("rectangle {tight_limits} --describe")
     process.close_output()
     expect process.wait_for_exit(1m) == 4
   })
@@ -339,22 +351,14 @@ test "a deed that's over its limits can have a rough area, and still no descript
 
     """
   flags = each("--rough-area", "--describe --rough-area")
-  options = "--max-gap 0.1 --max-share 1:5000 {flags}"
+  options = "{usual_limits} {flags}"
   with_tool(() => {
     expect run_command(options, input: written) == CommandResult { exit_code: 1, stdout: expected }
   })
 }
 
 test "a deed with a mistyped distance gets a rough area" with scenarios {
-  written = """
-    # Lot 7
-    N 12°30'00" E  310.25   # to an iron pin
-    S 78 15 30 E   205.10
-
-    S 10-05 W      279.75
-    N 81 35 W      218.15
-
-    """
+  written = lot_7.replace("297.75", "279.75")
   expected = """
     Legs        4
     Perimeter   1013.2500 ft
@@ -369,7 +373,7 @@ test "a deed with a mistyped distance gets a rough area" with scenarios {
     Rough area  62319.5551 sq ft (1.4307 acres), unadjusted, with leg 4 run to the start
 
     """
-  options = "--max-gap 0.25 --max-share 1:5000 --north 5000 --east 2000 --rough-area"
+  options = "{lot_7_options} --rough-area"
   with_tool(() => {
     expect run_command(options, input: written) == CommandResult { exit_code: 1, stdout: expected }
   })
@@ -419,15 +423,6 @@ test "a deed that only misses the distance gets a rough area, here from a far st
 }
 
 test "a deed within its limits gets its usual report with --rough-area" with scenarios {
-  written = """
-    # Lot 7
-    N 12°30'00" E  310.25   # to an iron pin
-    S 78 15 30 E   205.10
-
-    S 10-05 W      297.75
-    N 81 35 W      218.15
-
-    """
   expected = """
     Legs        4
     Perimeter   1031.2500 ft
@@ -447,9 +442,9 @@ test "a deed within its limits gets its usual report with --rough-area" with sce
     Area  64276.5396 sq ft (1.4756 acres)
 
     """
-  options = "--max-gap 0.25 --max-share 1:5000 --north 5000 --east 2000 --rough-area"
+  options = "{lot_7_options} --rough-area"
   with_tool(() => {
-    expect run_command(options, input: written) == CommandResult { stdout: expected }
+    expect run_command(options, input: lot_7) == CommandResult { stdout: expected }
   })
 }
 
@@ -463,7 +458,7 @@ test "--rough-area changes nothing for a deed that meets its limits or can't be 
     ("N 100; E 50; S 40; W 49.999; S 20; E 49.999; S 40; W 49.95", 3),
   )
   input = deed_of(legs)
-  options = "--max-gap 0.1 --max-share 1:5000{each("", " --describe")}"
+  options = "{usual_limits}{each("", " --describe")}"
   with_tool(() => {
     usual = run_command(options, input: input)
     expect usual.exit_code == exit_code
@@ -475,7 +470,7 @@ test "a last leg that can't be read is refused, though a rough area wouldn't use
     with scenarios {
   written = "N 100\nE 100\nS 101\nto the beginning\n"
   with_tool(() => {
-    expect run_command("--max-gap 0.1 --max-share 1:5000 --rough-area", input: written)
+    expect run_command("{usual_limits} --rough-area", input: written)
       == input_error("line 4: {deed.Mistake.bad_distance.message}")
   })
 }
@@ -485,7 +480,7 @@ test "the rough area is the same from any coordinates, and whichever limit is mi
   missed = each("--max-gap 0 --max-share 1:1", "--max-gap 9 --max-share 1:10001")
   start = each("", "--north 1000000000 --east -999999999.999999999")
   with_tool(() => {
-    ran = run_command("lot {missed} {start} --rough-area")
+    ran = run_command("rectangle {missed} {start} --rough-area")
     expect ran.exit_code == 1
     expect ran.stdout.lines().last()
       == "Rough area  59988.0000 sq ft (1.3771 acres), unadjusted, with leg 4 run to the start"
@@ -496,7 +491,7 @@ test "the rough area depends on which leg is last" with scenarios {
   (written, area) =
     each(("N 100\nE 100\nS 110\nW 100", 10_500), ("W 100\nN 100\nE 100\nS 110", 10_000))
   with_tool(() => {
-    ran = run_command("{limits} --rough-area", input: written)
+    ran = run_command("{tight_limits} --rough-area", input: written)
     expect ran.stdout.contains("\nRough area  {area}.0000 sq ft")
   })
 }
@@ -541,7 +536,7 @@ test "a leg that's retraced is rejected, though the adjustment would open it" wi
 
     """
   with_tool(() => {
-    expect run_command("--max-gap 0.1 --max-share 1:5000", input: written)
+    expect run_command(usual_limits, input: written)
       == CommandResult { exit_code: 3, stdout: expected }
   })
 }
@@ -561,7 +556,7 @@ test "a tie out and back can't lengthen the perimeter until a deed passes" with 
 
     """
   with_tool(() => {
-    expect run_command("--max-gap 0.1 --max-share 1:5000 --describe", input: written)
+    expect run_command("{usual_limits} --describe", input: written)
       == CommandResult { exit_code: 3, stdout: expected }
   })
 }
@@ -581,7 +576,7 @@ test "opposite calls overlap, whatever their letters and distances" with scenari
 
     """
   with_tool(() => {
-    expect run_command("--max-gap 0.1 --max-share 1:5000", input: written)
+    expect run_command(usual_limits, input: written)
       == CommandResult { exit_code: 3, stdout: expected }
   })
 }
@@ -603,7 +598,7 @@ test "a description gets another place if neighboring calls would be opposite" w
 
     """
   with_tool(() => {
-    expect run_command("--max-gap 0.1 --max-share 1:5000 --describe", input: written)
+    expect run_command("{usual_limits} --describe", input: written)
       == CommandResult { stdout: expected }
   })
 }
@@ -621,15 +616,15 @@ test "a description in meters isn't read in the default unit" with scenarios {
 
     """
   with_tool(() => {
-    expect run_command("--max-gap 0.1 --max-share 1:5000", input: written)
+    expect run_command(usual_limits, input: written)
       == input_error("line 1: this description is in m, so it needs --unit m")
-    expect run_command("--max-gap 0.1 --max-share 1:5000 --unit m", input: written).exit_code == 0
+    expect run_command("{usual_limits} --unit m", input: written).exit_code == 0
   })
 }
 
 test "a description in feet isn't read in meters, wherever its heading stands" with scenarios {
   written = """
-    # Lot 7
+    # A square
     # Adjusted by the compass rule, in ft, from north 0.0000, east 0.0000
     N 00°00'00" E 100.00
     N 90°00'00" E 100.00
@@ -641,9 +636,9 @@ test "a description in feet isn't read in meters, wherever its heading stands" w
 
     """
   with_tool(() => {
-    expect run_command("--max-gap 0.1 --max-share 1:5000 --unit m --describe", input: written)
+    expect run_command("{usual_limits} --unit m --describe", input: written)
       == input_error("line 2: this description is in ft, so it needs --unit ft")
-    expect run_command("--max-gap 0.1 --max-share 1:5000 --unit ft", input: written).exit_code == 0
+    expect run_command("{usual_limits} --unit ft", input: written).exit_code == 0
   })
 }
 
@@ -651,15 +646,14 @@ test "a bearing whose parts are run together is refused" with scenarios {
   written = "N 0030 E 100\nS 89 30 E 100\nS 0030 W 100\nN 89 30 W 100\n"
   message = "degrees, minutes and whole seconds each have at most two digits"
   with_tool(() => {
-    expect run_command("--max-gap 0.1 --max-share 1:5000", input: written)
-      == input_error("line 1: {message}")
+    expect run_command(usual_limits, input: written) == input_error("line 1: {message}")
   })
 }
 
 test "points after a bearing's letters aren't called a fraction" with scenarios {
   written = "N. 45 E. 100\nS 45 E 100\nS 45 W 100\nN 45 W 100\n"
   with_tool(() => {
-    expect run_command("--max-gap 0.1 --max-share 1:5000", input: written)
+    expect run_command(usual_limits, input: written)
       == input_error("line 1: expected a bearing and a distance, such as N 45 30 15 E 120.50")
   })
 }
