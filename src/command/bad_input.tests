@@ -30,6 +30,22 @@ test "input that can't be read is refused" with scenarios {
   })
 }
 
+test "a lone CR can't hide a leg in a comment" with scenarios {
+  message = "there's an unusual line break here, so save the deed with LF or CR LF line endings"
+  with_tool(() => {
+    expect run_command(usual_limits, input: "N 100\nE 100 # to a pin\rS 100\nW 100\n")
+      == input_error("line 2: {message}")
+  })
+}
+
+test "decimal degrees are refused" with scenarios {
+  message = "degrees and minutes have to be whole, so write 45.5 degrees as 45 30"
+  with_tool(() => {
+    expect run_command(usual_limits, input: "# Lot 9\n\nN 100\nS 45.30 E 141\nW 100\n")
+      == input_error("line 4: {message}")
+  })
+}
+
 test "a bearing whose parts are run together is refused" with scenarios {
   written = "N 0030 E 100\nS 89 30 E 100\nS 0030 W 100\nN 89 30 W 100\n"
   message = "degrees, minutes and whole seconds each have at most two digits"

@@ -36,6 +36,39 @@ test "an area in meters is also given in hectares" with scenarios {
   })
 }
 
+test "a Windows file in mixed notations is adjusted, with its gap on both limits" with scenarios {
+  written = [
+    "\u{feff}N27°14'05.5\"E 150.015",
+    "s 62-45-54.5 e\t100.02",
+    "South 27° 14′ 5.5\u{2033} West 149.985 # to a pin",
+    "N 62 45 54.5 W 99.98",
+  ]
+  expected = """
+    Legs        4
+    Perimeter   500.0000 m
+    Misclosure  0.0500 m (north 0.0084, east 0.0493)
+    Precision   1:10000
+    Limits      0.05 m and 1:10000
+
+    Adjusted by the compass rule.
+
+    Leg    Deed bearing     Deed distance  Corner north  Corner east
+    Start                                     1200.5000    -300.0000
+    1      N 27°14'05.5" E       150.0150     1333.8815    -231.3621
+    2      S 62°45'54.5" E       100.0200     1288.1068    -142.4403
+    3      S 27°14'05.5" W       149.9850     1154.7469    -211.0941
+    4      N 62°45'54.5" W        99.9800     1200.5000    -300.0000
+
+    Area  14999.9997 sq m (1.5000 ha)
+
+    """
+  options = "--max-gap 0.05 --max-share 1:10000 --unit m --north 1200.5 --east -300"
+  with_tool(() => {
+    scenarios.write_file("lot.txt", written.join("\r\n") + "\r\n")
+    expect run_command("lot.txt {options}") == CommandResult { stdout: expected }
+  })
+}
+
 test "a deed over its limits gets only its misclosure" with scenarios {
   expected = """
     Legs        4
@@ -62,6 +95,45 @@ test "only the limit that's missed is named" with scenarios {
       .ends_with("area.\n  The gap of 0.100000001 ft is over the limit of 0.1 ft.\n")
     expect run_command("rectangle --max-gap 1 --max-share 1:20000").stdout
       .ends_with("area.\n  The gap is more than 1:20000 of the perimeter.\n")
+  })
+}
+
+test "a gap that's printed as equal to its limit can still be over it" with scenarios {
+  written = "N 80.05\nE 60.000000001\nS 80\nW 60\n"
+  expected = """
+    Legs        4
+    Perimeter   280.0500 ft
+    Misclosure  0.0500 ft (north 0.0500, east 0.0000)
+    Precision   1:5601
+    Limits      0.05 ft and 1:5000
+
+    Not adjusted: the misclosure is too large, so there are no corners or area.
+      The gap of 0.050000001 ft is over the limit of 0.05 ft.
+
+    """
+  with_tool(() => {
+    expect run_command("- --max-gap 0.05 --max-share 1:5000", input: written)
+      == CommandResult { exit_code: 1, stdout: expected }
+  })
+}
+
+test "a bow tie is rejected, and the two legs that cross are named" with scenarios {
+  written = "N 45 E 141.42\nS 100\nN 45 W 141.42\nS 100\n"
+  expected = """
+    Legs        4
+    Perimeter   482.8400 ft
+    Misclosure  0.0019 ft (north -0.0019, east 0.0000)
+    Precision   1:251740
+    Limits      0.1 ft and 1:5000
+
+    Adjustment rejected: the boundary would cross or touch itself, so there are no corners or area.
+      Leg 1 (N 45°00'00" E 141.42 ft) crosses or touches leg 3.
+      Leg 3 (N 45°00'00" W 141.42 ft) crosses or touches leg 1.
+
+    """
+  with_tool(() => {
+    expect run_command(usual_limits, input: written)
+      == CommandResult { exit_code: 3, stdout: expected }
   })
 }
 

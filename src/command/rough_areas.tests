@@ -113,6 +113,28 @@ test "the rough area depends on which leg is last" with scenarios {
   })
 }
 
+test "a last call that's opposite the one before it still gets a rough area" with scenarios {
+  written = "N 120\nE 80\nS 110\nN 5\n"
+  expected = """
+    Legs        4
+    Perimeter   315.0000 ft
+    Misclosure  81.3941 ft (north 15.0000, east 80.0000)
+    Precision   1:3
+    Limits      0.1 ft and 1:5000
+
+    Not adjusted: the misclosure is too large, so there are no corners.
+      The gap of 81.394102981 ft is over the limit of 0.1 ft.
+      The gap is more than 1:5000 of the perimeter.
+
+    Rough area  9200.0000 sq ft (0.2112 acres), unadjusted, with leg 4 run to the start
+
+    """
+  with_tool(() => {
+    expect run_command("{usual_limits} --rough-area", input: written)
+      == CommandResult { exit_code: 1, stdout: expected }
+  })
+}
+
 test "a rough boundary that isn't simple gets its offending legs, and no area" with scenarios {
   // This is a bow tie, whose two halves would cancel to an area of 0.
   written = "N 100\nE 100\nN 100\nE 10\n"
@@ -134,6 +156,31 @@ test "a rough boundary that isn't simple gets its offending legs, and no area" w
   flags = each("--rough-area", "--describe --rough-area")
   with_tool(() => {
     expect run_command("--max-gap 500 --max-share 1:5000 {flags}", input: written)
+      == CommandResult { exit_code: 1, stdout: expected }
+  })
+}
+
+test "a last leg that already begins on the start leaves no rough area" with scenarios {
+  written = "N 60\nE 40\nS 60\nW 40\nW 12\n"
+  expected = """
+    Legs        5
+    Perimeter   212.0000 ft
+    Misclosure  12.0000 ft (north 0.0000, east -12.0000)
+    Precision   1:17
+    Limits      0.1 ft and 1:5000
+
+    Not adjusted: the misclosure is too large, so there are no corners or area.
+      The gap of 12 ft is over the limit of 0.1 ft.
+      The gap is more than 1:5000 of the perimeter.
+
+    No rough area: with leg 5 run to the start, the unadjusted boundary would cross or touch itself.
+      Leg 1 (N 00°00'00" E 60 ft) crosses or touches leg 4.
+      Leg 4 (N 90°00'00" W 40 ft) crosses or touches leg 1.
+      Leg 5 (run to the start) overlaps leg 1.
+
+    """
+  with_tool(() => {
+    expect run_command("{usual_limits} --rough-area", input: written)
       == CommandResult { exit_code: 1, stdout: expected }
   })
 }
@@ -161,6 +208,27 @@ test "a deed within its limits gets its usual report with --rough-area" with sce
   options = "{lot_7_options} --rough-area"
   with_tool(() => {
     expect run_command(options, input: lot_7) == CommandResult { stdout: expected }
+  })
+}
+
+test "a deed that only crosses itself once it's adjusted gets no rough area" with scenarios {
+  written = "N 200\nE 80\nS 70\nW 79.998\nS 60\nE 79.998\nS 70\nW 79.92\n"
+  expected = """
+    Legs        8
+    Perimeter   719.9160 ft
+    Misclosure  0.0800 ft (north 0.0000, east 0.0800)
+    Precision   1:8998
+    Limits      0.1 ft and 1:5000
+
+    Adjustment rejected: the boundary would cross or touch itself, so there are no corners or area.
+      Leg 1 (N 00°00'00" E 200 ft) crosses or touches leg 4.
+      Leg 4 (N 90°00'00" W 79.998 ft) crosses or touches leg 1.
+      Leg 6 (N 90°00'00" E 79.998 ft) crosses or touches leg 1.
+
+    """
+  with_tool(() => {
+    expect run_command("{usual_limits} --rough-area", input: written)
+      == CommandResult { exit_code: 3, stdout: expected }
   })
 }
 
