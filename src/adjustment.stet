@@ -20,12 +20,7 @@ pub fn adjust(traverse: Traverse, limits: Limits, start: Start) -> Outcome {
 
   claim if result is :adjusted(found) { found.corners == compass.adjusted_corners(traverse, start) }
   claim if result is :not_simple(contacts) {
-    parcel.names_offenders(contacts, compass.adjusted_corners(traverse, start))
-      and parcel.lists_touches(
-        contacts,
-        compass.adjusted_corners(traverse, start),
-        traverse.bearings(),
-      )
+    parcel.lists_touches(contacts, compass.adjusted_corners(traverse, start), traverse.bearings())
   }
 
   // A leg that would cross or touch another if no corner were rounded is always named.

@@ -71,17 +71,21 @@ pub spec fn doubles_back(a: Segment, next: Segment) -> Bool {
     or meet(a, Segment { from: next.to, to: next.to })
 }
 
-// If one doubles back along the other, the far end of the shorter lies on the longer.
-pub fn share_only_corner(a: Segment, next: Segment) -> Bool {
+// If neighbors overlap, the far end of the shorter lies on the longer.
+pub proof fn overlap_doubles_back(a: Segment, next: Segment) {
   require a.to == next.from
-  claim result == not doubles_back(a, next)
-  claim if result { not overlap(a, next) } by {
+  claim if not doubles_back(a, next) { not overlap(a, next) } by {
     prove every spots: Spots {
       if are_within(a, next, spots, 0) { spots.first == spots.whole and spots.second == 0 }
     } by {
       far_end_meets(a, next, spots)
     }
   }
+}
+
+pub fn share_only_corner(a: Segment, next: Segment) -> Bool {
+  require a.to == next.from
+  claim result == not doubles_back(a, next)
 
   are_apart(dot(a.from), next) and are_apart(a, dot(next.to))
 }

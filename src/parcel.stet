@@ -1,4 +1,8 @@
 // A parcel is a boundary that closes, and never crosses or touches itself.
+//
+// The rule is `touch`: two legs touch if they `are_too_close`, or if they `retrace` each other. A
+// boundary `is_simple` if no two of its legs touch. SPEC.md only asks that no two `intersect`, and
+// `intersecting_legs_touch` shows that the rule covers that.
 import big { Integer }
 import ./bearing { Bearing }
 import ./geometry { Point, Segment }
@@ -6,38 +10,18 @@ import ./geometry { Point, Segment }
 // Leg `index` runs from `corners[index]` to the corner after it.
 pub type Parcel { pub readonly corners: List<Point> }
   claim @corners.size >= 4 and @corners[0] == @corners[@corners.size - 1]
-  claim every index in 0..@corners.size - 1 { not offends(@corners, index) }
+  claim every i in 0..@corners.size - 1 {
+    every j in 0..@corners.size - 1 { not intersect(@corners, i, j) }
+  }
 
-// A leg that meets another where it shouldn't. Both are indexes.
+// An offending leg, and the first one that it touches. Both are indexes.
 pub data Contact { leg: Size, other: Size, are_neighbors: Bool }
 
 // There's one contact for each offending leg, in order, since the pairs could run to millions.
 pub data NotSimple { contacts: List<Contact> }
 
-// Returns whether a leg shares a point with any other, apart from the corners at its two ends.
-pub spec fn offends(corners: [Point], index: Int) -> Bool {
-  0 <= index < corners.size - 1
-    and any other in 0..corners.size - 1 { other != index and clash(corners, index, other) }
-}
-
-pub spec fn clash(corners: [Point], i: Int, j: Int) -> Bool {
-  last = corners.size - 2
-  if not (0 <= i <= last and 0 <= j <= last) { return false }
-  a = Segment { from: corners[i], to: corners[i + 1] }
-  b = Segment { from: corners[j], to: corners[j + 1] }
-  if j == i + 1 or (i == last and j == 0) { return geometry.overlap(a, b) }
-  if i == j + 1 or (j == last and i == 0) { return geometry.overlap(b, a) }
-  geometry.meet(a, b)
-}
-
-pub spec fn names_offenders(contacts: [Contact], corners: [Point]) -> Bool {
-  every index in 0..corners.size - 1 {
-    if offends(corners, index) { contacts.any(contact => contact.leg == index) }
-  }
-}
-
 // Returns whether one leg starts where the other ends.
-pub spec fn are_adjacent(corners: [Point], i: Int, j: Int) -> Bool {
+pub spec fn are_neighbors(corners: [Point], i: Int, j: Int) -> Bool {
   follows(corners, i, j) or follows(corners, j, i)
 }
 
@@ -45,9 +29,14 @@ pub spec fn follows(corners: [Point], i: Int, next: Int) -> Bool {
   next == i + 1 or (i == corners.size - 2 and next == 0)
 }
 
-// Returns whether two different legs touch, as NOTES.md defines that. It allows for rounding, so
-// neighbors can touch without a `clash`.
-pub spec fn touch(corners: [Point], i: Int, j: Int) -> Bool {
+// Returns whether two legs touch, as "When legs touch" in NOTES.md defines that.
+pub spec fn touch(corners: [Point], bearings: [Bearing], i: Int, j: Int) -> Bool {
+  are_too_close(corners, i, j) or retrace(corners, bearings, i, j)
+}
+
+// Returns whether two different legs come within two billionths. For neighbors, only the far end of
+// each counts.
+pub spec fn are_too_close(corners: [Point], i: Int, j: Int) -> Bool {
   if not (0 <= i < corners.size - 1 and 0 <= j < corners.size - 1 and i != j) { return false }
   a = Segment { from: corners[i], to: corners[i + 1] }
   b = Segment { from: corners[j], to: corners[j + 1] }
@@ -56,45 +45,65 @@ pub spec fn touch(corners: [Point], i: Int, j: Int) -> Bool {
   geometry.meet(a, b)
 }
 
-pub spec fn touches_any(corners: [Point], index: Int) -> Bool {
-  any other in 0..corners.size - 1 { touch(corners, index, other) }
-}
-
 // Returns whether two legs are neighbors whose deed bearings are exactly opposite.
 pub spec fn retrace(corners: [Point], bearings: [Bearing], i: Int, j: Int) -> Bool {
   0 <= i < bearings.size
     and 0 <= j < bearings.size
-    and are_adjacent(corners, i, j)
+    and are_neighbors(corners, i, j)
     and bearing.differ_by_half_turn(bearings[i], bearings[j])
 }
 
-pub spec fn meet(corners: [Point], bearings: [Bearing], i: Int, j: Int) -> Bool {
-  touch(corners, i, j) or retrace(corners, bearings, i, j)
-}
-
-pub spec fn meets_any(corners: [Point], bearings: [Bearing], index: Int) -> Bool {
-  any other in 0..corners.size - 1 { meet(corners, bearings, index, other) }
+pub spec fn touches_any(corners: [Point], bearings: [Bearing], index: Int) -> Bool {
+  any other in 0..corners.size - 1 { touch(corners, bearings, index, other) }
 }
 
 pub spec fn is_simple(corners: [Point], bearings: [Bearing]) -> Bool {
-  every index in 0..corners.size - 1 { not meets_any(corners, bearings, index) }
+  every index in 0..corners.size - 1 { not touches_any(corners, bearings, index) }
 }
 
-// Returns whether `other` is the first leg that `leg` meets, and is rightly called a neighbor.
+// Returns whether `other` is the first leg that `leg` touches, and is rightly called a neighbor.
 pub spec fn is_first_touch(contact: Contact, corners: [Point], bearings: [Bearing]) -> Bool {
-  meet(corners, bearings, contact.leg, contact.other)
-    and (every earlier in 0..contact.other { not meet(corners, bearings, contact.leg, earlier) })
-    and contact.are_neighbors == are_adjacent(corners, contact.leg, contact.other)
+  touch(corners, bearings, contact.leg, contact.other)
+    and (every earlier in 0..contact.other { not touch(corners, bearings, contact.leg, earlier) })
+    and contact.are_neighbors == are_neighbors(corners, contact.leg, contact.other)
 }
 
-// Returns whether the contacts name just the legs that meet another, once each and in order.
+// Returns whether the contacts name just the legs that touch another, once each and in order.
 pub spec fn lists_touches(contacts: [Contact], corners: [Point], bearings: [Bearing]) -> Bool {
   contacts.map(contact => Int(contact.leg))
-      == range_list(0, corners.size - 1).filter(index => meets_any(corners, bearings, index))
+      == range_list(0, corners.size - 1).filter(index => touches_any(corners, bearings, index))
     and (every contact in contacts { is_first_touch(contact, corners, bearings) })
     and every index in 0..corners.size - 1 {
-      if meets_any(corners, bearings, index) { contacts.any(contact => contact.leg == index) }
+      if touches_any(corners, bearings, index) { contacts.any(contact => contact.leg == index) }
     }
+}
+
+// Returns whether two different legs meet anywhere but at the corner between neighbors, which is
+// what SPEC.md forbids. For legs that aren't neighbors, a miss by two billionths counts too.
+pub spec fn intersect(corners: [Point], i: Int, j: Int) -> Bool {
+  last = corners.size - 2
+  if not (0 <= i <= last and 0 <= j <= last and i != j) { return false }
+  a = Segment { from: corners[i], to: corners[i + 1] }
+  b = Segment { from: corners[j], to: corners[j + 1] }
+  if j == i + 1 or (i == last and j == 0) { return geometry.overlap(a, b) }
+  if i == j + 1 or (j == last and i == 0) { return geometry.overlap(b, a) }
+  geometry.meet(a, b)
+}
+
+// Shows that a boundary that `is_simple` is simple in SPEC.md's sense too, and that `lists_touches`
+// names every leg that SPEC.md calls offending.
+pub proof fn intersecting_legs_touch(corners: [Point], bearings: [Bearing]) {
+  require corners.size >= 4, corners[0] == corners[corners.size - 1]
+  claim every i in 0..corners.size - 1 {
+    every j in 0..corners.size - 1 {
+      if intersect(corners, i, j) { touch(corners, bearings, i, j) }
+    }
+  } by {
+    a = Segment { from: corners[i], to: corners[i + 1] }
+    b = Segment { from: corners[j], to: corners[j + 1] }
+    if follows(corners, i, j) { geometry.overlap_doubles_back(a, b) }
+    if follows(corners, j, i) { geometry.overlap_doubles_back(b, a) }
+  }
 }
 
 // `bearings` has the deed's bearing for each leg, since neighbors with opposite ones overlap
@@ -104,12 +113,11 @@ pub fn Parcel.new(corners: [Point], bearings: [Bearing]) -> Parcel {
   require bearings.is_empty() or bearings.size == corners.size - 1
   claim succeeds == is_simple(corners, bearings)
   claim if succeeds { result.corners == corners }
-  claim if fails NotSimple { contacts: named } {
-    names_offenders(named, corners) and lists_touches(named, corners, bearings)
-  }
+  claim if fails NotSimple { contacts: named } { lists_touches(named, corners, bearings) }
 
   contacts = find_contacts(corners, bearings)
   if not contacts.is_empty() { fail NotSimple { contacts } }
+  proof intersecting_legs_touch(corners, bearings)
   Parcel { corners }
 }
 
@@ -139,7 +147,6 @@ pub fn Parcel.double_area(self) -> Integer {
 fn find_contacts(corners: [Point], bearings: [Bearing]) -> List<Contact> {
   require corners.size >= 4, corners[0] == corners[corners.size - 1]
   require bearings.is_empty() or bearings.size == corners.size - 1
-  claim names_offenders(result, corners)
   claim lists_touches(result, corners, bearings)
   claim result.is_empty() == is_simple(corners, bearings)
 
@@ -154,8 +161,8 @@ fn find_contacts(corners: [Point], bearings: [Bearing]) -> List<Contact> {
 fn first_contact(corners: [Point], bearings: [Bearing], index: Size) -> Contact? {
   require corners.size >= 4, corners[0] == corners[corners.size - 1], index < corners.size - 1
   require bearings.is_empty() or bearings.size == corners.size - 1
-  claim if result is some(contact) { contact.leg == index } else { not offends(corners, index) }
-  claim (result is not none) == meets_any(corners, bearings, index)
+  claim if result is some(contact) { contact.leg == index }
+  claim (result is not none) == touches_any(corners, bearings, index)
   claim if result is some(contact) { is_first_touch(contact, corners, bearings) }
 
   count = corners.size - 1
@@ -163,7 +170,7 @@ fn first_contact(corners: [Point], bearings: [Bearing], index: Size) -> Contact?
   after = if index == count - 1 { 0 } else { index + 1 }
   leg = Segment { from: corners[index], to: corners[index + 1] }
   for other in 0..count {
-    invariant every done in 0..other { done == index or not clash(corners, index, done) }
+    invariant every done in 0..other { not touch(corners, bearings, index, done) }
 
     if other == index { continue }
     other_leg = Segment { from: corners[other], to: corners[other + 1] }

@@ -12,8 +12,7 @@ pub fn boundary(traverse: Traverse) -> Boundary {
   claim (result is :simple(_)) == parcel.is_simple(unadjusted_corners(traverse), [])
   claim if result is :simple(found) { found.corners == unadjusted_corners(traverse) }
   claim if result is :not_simple(contacts) {
-    parcel.names_offenders(contacts, unadjusted_corners(traverse))
-      and parcel.lists_touches(contacts, unadjusted_corners(traverse), [])
+    parcel.lists_touches(contacts, unadjusted_corners(traverse), [])
   }
 
   // A leg that would cross or touch another if no corner were rounded is always named.

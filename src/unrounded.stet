@@ -77,13 +77,15 @@ pub proof fn no_touch_is_hidden(traverse: Traverse, start: Start, corners: [Poin
   }
 
   claim every index in 0..traverse.steps.size {
-    if offends(traverse, start, index) { parcel.touches_any(corners, index) }
+    if offends(traverse, start, index) {
+      any other in 0..traverse.steps.size { parcel.are_too_close(corners, index, other) }
+    }
   }
 
   prove every i in 0..traverse.steps.size {
     every j in 0..traverse.steps.size {
       every spots: Spots {
-        if share_point(traverse, start, i, j, spots) { parcel.touch(corners, i, j) }
+        if share_point(traverse, start, i, j, spots) { parcel.are_too_close(corners, i, j) }
       }
     }
   } by {
@@ -121,13 +123,15 @@ pub proof fn no_rough_touch_is_hidden(traverse: Traverse, corners: [Point]) {
   }
 
   claim every index in 0..traverse.steps.size {
-    if rough_leg_offends(traverse, index) { parcel.touches_any(corners, index) }
+    if rough_leg_offends(traverse, index) {
+      any other in 0..traverse.steps.size { parcel.are_too_close(corners, index, other) }
+    }
   }
 
   prove every i in 0..traverse.steps.size {
     every j in 0..traverse.steps.size {
       every spots: Spots {
-        if share_rough_point(traverse, i, j, spots) { parcel.touch(corners, i, j) }
+        if share_rough_point(traverse, i, j, spots) { parcel.are_too_close(corners, i, j) }
       }
     }
   } by {
@@ -166,7 +170,7 @@ proof fn kept_legs_touch(
     is_kept_as(exact_corner(traverse, start, count), corner, scale_of(traverse))
   }
 
-  claim parcel.touch(corners, i, j)
+  claim parcel.are_too_close(corners, i, j)
 
   // The unrounded boundary closes too, so its last leg joins its first.
   prove exact_corner(traverse, start, traverse.steps.size) == exact_corner(traverse, start, 0)
@@ -189,7 +193,7 @@ proof fn kept_pair_touches(
   require leg_is_kept_as(exact_b, Segment { from: corners[j], to: corners[j + 1] }, scale)
   require if parcel.follows(corners, i, j) { exact_a.to == exact_b.from }
   require if parcel.follows(corners, j, i) { exact_b.to == exact_a.from }
-  claim parcel.touch(corners, i, j)
+  claim parcel.are_too_close(corners, i, j)
 
   a = Segment { from: corners[i], to: corners[i + 1] }
   b = Segment { from: corners[j], to: corners[j + 1] }
