@@ -10,17 +10,18 @@ import ./unrounded
 pub type Outcome = over_limits | not_simple(List<Contact>) | adjusted(Parcel)
 
 pub fn adjust(traverse: Traverse, limits: Limits, start: Start) -> Outcome {
+  spec with_bearings = parcel.JudgedBy.corners_and_bearings(traverse.bearings())
   claim (result is :over_limits)
     == not (closure.meets_distance(traverse, limits.max_gap)
       and closure.meets_share(traverse, limits.max_share))
   claim if result is not :over_limits {
     (result is :adjusted(_))
-      == parcel.is_simple(compass.adjusted_corners(traverse, start), traverse.bearings())
+      == parcel.is_simple(compass.adjusted_corners(traverse, start), with_bearings)
   }
 
   claim if result is :adjusted(found) { found.corners == compass.adjusted_corners(traverse, start) }
   claim if result is :not_simple(contacts) {
-    parcel.lists_touches(contacts, compass.adjusted_corners(traverse, start), traverse.bearings())
+    parcel.lists_touches(contacts, compass.adjusted_corners(traverse, start), with_bearings)
   }
 
   // A leg that would cross or touch another if no corner were rounded is always named.
@@ -44,7 +45,9 @@ pub fn adjust(traverse: Traverse, limits: Limits, start: Start) -> Outcome {
 
   corners = compass.adjusted_corners(traverse, start)
   proof unrounded.no_touch_is_hidden(traverse, start, corners)
-  found = Parcel(corners, traverse.bearings()) catch e { return :not_simple(e.contacts) }
+  found = Parcel(corners, :corners_and_bearings(traverse.bearings())) catch e {
+    return :not_simple(e.contacts)
+  }
 
   :adjusted(found)
 }

@@ -14,6 +14,10 @@ pub type Parcel { pub readonly corners: List<Point> }
     every j in 0..@corners.size - 1 { not intersect(@corners, i, j) }
   }
 
+// Given the deed's bearing for each leg, neighbors with exactly opposite ones touch wherever their
+// corners are. By the corners alone, opposite bearings go unchecked.
+pub type JudgedBy = corners_alone | corners_and_bearings(List<Bearing>)
+
 // An offending leg, and the first one that it touches. Both are indexes.
 pub data Contact { leg: Size, other: Size, are_neighbors: Bool }
 
@@ -30,8 +34,8 @@ pub spec fn follows(corners: [Point], i: Int, next: Int) -> Bool {
 }
 
 // Returns whether two legs touch, as "When legs touch" in NOTES.md defines that.
-pub spec fn touch(corners: [Point], bearings: [Bearing], i: Int, j: Int) -> Bool {
-  are_too_close(corners, i, j) or retrace(corners, bearings, i, j)
+pub spec fn touch(corners: [Point], judged_by: JudgedBy, i: Int, j: Int) -> Bool {
+  are_too_close(corners, i, j) or retrace(corners, judged_by, i, j)
 }
 
 // Returns whether two different legs come within two billionths. For neighbors, only the far end of
@@ -45,36 +49,37 @@ pub spec fn are_too_close(corners: [Point], i: Int, j: Int) -> Bool {
   geometry.meet(a, b)
 }
 
-// Returns whether two legs are neighbors whose deed bearings are exactly opposite.
-pub spec fn retrace(corners: [Point], bearings: [Bearing], i: Int, j: Int) -> Bool {
+// Returns whether two legs are neighbors whose deed bearings count, and are exactly opposite.
+pub spec fn retrace(corners: [Point], judged_by: JudgedBy, i: Int, j: Int) -> Bool {
+  :corners_and_bearings(bearings) = judged_by else return false
   0 <= i < bearings.size
     and 0 <= j < bearings.size
     and are_neighbors(corners, i, j)
     and bearing.differ_by_half_turn(bearings[i], bearings[j])
 }
 
-pub spec fn touches_any(corners: [Point], bearings: [Bearing], index: Int) -> Bool {
-  any other in 0..corners.size - 1 { touch(corners, bearings, index, other) }
+pub spec fn touches_any(corners: [Point], judged_by: JudgedBy, index: Int) -> Bool {
+  any other in 0..corners.size - 1 { touch(corners, judged_by, index, other) }
 }
 
-pub spec fn is_simple(corners: [Point], bearings: [Bearing]) -> Bool {
-  every index in 0..corners.size - 1 { not touches_any(corners, bearings, index) }
+pub spec fn is_simple(corners: [Point], judged_by: JudgedBy) -> Bool {
+  every index in 0..corners.size - 1 { not touches_any(corners, judged_by, index) }
 }
 
 // Returns whether `other` is the first leg that `leg` touches, and is rightly called a neighbor.
-pub spec fn is_first_touch(contact: Contact, corners: [Point], bearings: [Bearing]) -> Bool {
-  touch(corners, bearings, contact.leg, contact.other)
-    and (every earlier in 0..contact.other { not touch(corners, bearings, contact.leg, earlier) })
+pub spec fn is_first_touch(contact: Contact, corners: [Point], judged_by: JudgedBy) -> Bool {
+  touch(corners, judged_by, contact.leg, contact.other)
+    and (every earlier in 0..contact.other { not touch(corners, judged_by, contact.leg, earlier) })
     and contact.are_neighbors == are_neighbors(corners, contact.leg, contact.other)
 }
 
 // Returns whether the contacts name just the legs that touch another, once each and in order.
-pub spec fn lists_touches(contacts: [Contact], corners: [Point], bearings: [Bearing]) -> Bool {
+pub spec fn lists_touches(contacts: [Contact], corners: [Point], judged_by: JudgedBy) -> Bool {
   contacts.map(contact => Int(contact.leg))
-      == range_list(0, corners.size - 1).filter(index => touches_any(corners, bearings, index))
-    and (every contact in contacts { is_first_touch(contact, corners, bearings) })
+      == range_list(0, corners.size - 1).filter(index => touches_any(corners, judged_by, index))
+    and (every contact in contacts { is_first_touch(contact, corners, judged_by) })
     and every index in 0..corners.size - 1 {
-      if touches_any(corners, bearings, index) { contacts.any(contact => contact.leg == index) }
+      if touches_any(corners, judged_by, index) { contacts.any(contact => contact.leg == index) }
     }
 }
 
@@ -92,11 +97,11 @@ pub spec fn intersect(corners: [Point], i: Int, j: Int) -> Bool {
 
 // Shows that a boundary that `is_simple` is simple in SPEC.md's sense too, and that `lists_touches`
 // names every leg that SPEC.md calls offending.
-pub proof fn intersecting_legs_touch(corners: [Point], bearings: [Bearing]) {
+pub proof fn intersecting_legs_touch(corners: [Point], judged_by: JudgedBy) {
   require corners.size >= 4, corners[0] == corners[corners.size - 1]
   claim every i in 0..corners.size - 1 {
     every j in 0..corners.size - 1 {
-      if intersect(corners, i, j) { touch(corners, bearings, i, j) }
+      if intersect(corners, i, j) { touch(corners, judged_by, i, j) }
     }
   } by {
     a = Segment { from: corners[i], to: corners[i + 1] }
@@ -106,18 +111,16 @@ pub proof fn intersecting_legs_touch(corners: [Point], bearings: [Bearing]) {
   }
 }
 
-// `bearings` has the deed's bearing for each leg, since neighbors with opposite ones overlap
-// wherever their corners are. Leave it empty to judge the corners alone.
-pub fn Parcel.new(corners: [Point], bearings: [Bearing]) -> Parcel {
+pub fn Parcel.new(corners: [Point], judged_by: JudgedBy) -> Parcel {
   require corners.size >= 4, corners[0] == corners[corners.size - 1]
-  require bearings.is_empty() or bearings.size == corners.size - 1
-  claim succeeds == is_simple(corners, bearings)
+  require if judged_by is :corners_and_bearings(bearings) { bearings.size == corners.size - 1 }
+  claim succeeds == is_simple(corners, judged_by)
   claim if succeeds { result.corners == corners }
-  claim if fails NotSimple { contacts: named } { lists_touches(named, corners, bearings) }
+  claim if fails NotSimple { contacts: named } { lists_touches(named, corners, judged_by) }
 
-  contacts = find_contacts(corners, bearings)
+  contacts = find_contacts(corners, judged_by)
   if not contacts.is_empty() { fail NotSimple { contacts } }
-  proof intersecting_legs_touch(corners, bearings)
+  proof intersecting_legs_touch(corners, judged_by)
   Parcel { corners }
 }
 
@@ -144,40 +147,38 @@ pub fn Parcel.double_area(self) -> Integer {
   total.abs()
 }
 
-fn find_contacts(corners: [Point], bearings: [Bearing]) -> List<Contact> {
+fn find_contacts(corners: [Point], judged_by: JudgedBy) -> List<Contact> {
   require corners.size >= 4, corners[0] == corners[corners.size - 1]
-  require bearings.is_empty() or bearings.size == corners.size - 1
-  claim lists_touches(result, corners, bearings)
-  claim result.is_empty() == is_simple(corners, bearings)
+  claim lists_touches(result, corners, judged_by)
+  claim result.is_empty() == is_simple(corners, judged_by)
 
   var contacts = List<Contact>()
   for index in 0..corners.size - 1 {
-    if first_contact(corners, bearings, index) is some(contact) { contacts.push(contact) }
+    if first_contact(corners, judged_by, index) is some(contact) { contacts.push(contact) }
   }
 
   contacts
 }
 
-fn first_contact(corners: [Point], bearings: [Bearing], index: Size) -> Contact? {
+fn first_contact(corners: [Point], judged_by: JudgedBy, index: Size) -> Contact? {
   require corners.size >= 4, corners[0] == corners[corners.size - 1], index < corners.size - 1
-  require bearings.is_empty() or bearings.size == corners.size - 1
   claim if result is some(contact) { contact.leg == index }
-  claim (result is not none) == touches_any(corners, bearings, index)
-  claim if result is some(contact) { is_first_touch(contact, corners, bearings) }
+  claim (result is not none) == touches_any(corners, judged_by, index)
+  claim if result is some(contact) { is_first_touch(contact, corners, judged_by) }
 
   count = corners.size - 1
   before = if index == 0 { count - 1 } else { index - 1 }
   after = if index == count - 1 { 0 } else { index + 1 }
   leg = Segment { from: corners[index], to: corners[index + 1] }
   for other in 0..count {
-    invariant every done in 0..other { not touch(corners, bearings, index, done) }
+    invariant every done in 0..other { not touch(corners, judged_by, index, done) }
 
     if other == index { continue }
     other_leg = Segment { from: corners[other], to: corners[other + 1] }
     is_clear = if other == after {
-      geometry.share_only_corner(leg, other_leg) and not run_opposite(bearings, index, other)
+      geometry.share_only_corner(leg, other_leg) and not run_opposite(judged_by, index, other)
     } else if other == before {
-      geometry.share_only_corner(other_leg, leg) and not run_opposite(bearings, index, other)
+      geometry.share_only_corner(other_leg, leg) and not run_opposite(judged_by, index, other)
     } else {
       geometry.are_apart(leg, other_leg)
     }
@@ -190,6 +191,9 @@ fn first_contact(corners: [Point], bearings: [Bearing], index: Size) -> Contact?
   none
 }
 
-fn run_opposite(bearings: [Bearing], i: Size, j: Size) -> Bool {
-  not bearings.is_empty() and bearing.are_opposite(bearings[i], bearings[j])
+fn run_opposite(judged_by: JudgedBy, i: Size, j: Size) -> Bool {
+  match judged_by {
+    :corners_alone => false
+    :corners_and_bearings(bearings) => bearing.are_opposite(bearings[i], bearings[j])
+  }
 }

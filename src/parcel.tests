@@ -6,11 +6,13 @@ fn ring(corners: [(Int, Int)]) -> List<Point> {
   points + [points[0]]
 }
 
-fn ring_contacts(corners: [(Int, Int)]) -> List<Contact> { find_contacts(ring(corners), []) }
+fn ring_contacts(corners: [(Int, Int)]) -> List<Contact> {
+  find_contacts(ring(corners), :corners_alone)
+}
 
 test "a concave boundary with a straight run of legs is simple" {
   corners = ring([(0, 0), (2, 0), (4, 0), (4, 4), (2, 1), (0, 4)])
-  expect Parcel(corners, []).corners == corners
+  expect Parcel(corners, :corners_alone).corners == corners
 }
 
 type Shift = Int where -1_000_000_000 <= it <= 1_000_000_000
@@ -22,12 +24,12 @@ test "an L has the same area wherever it is, and whichever way it runs" (
   shape =
     [(0, 0), (30, 0), (30, 10), (10, 10), (10, 40), (0, 40)].map(((n, e)) => (n + north, e + east))
   expected = Integer.from_int(2 * 600).mul_int(1_000_000_000).mul_int(1_000_000_000)
-  expect Parcel(ring(shape), []).double_area() == expected
-  expect Parcel(ring(shape.reversed()), []).double_area() == expected
+  expect Parcel(ring(shape), :corners_alone).double_area() == expected
+  expect Parcel(ring(shape.reversed()), :corners_alone).double_area() == expected
 }
 
 test "a bow tie names the two legs that cross" {
-  expect Parcel(ring([(0, 0), (4, 4), (0, 4), (4, 0)]), []) fails NotSimple {
+  expect Parcel(ring([(0, 0), (4, 4), (0, 4), (4, 0)]), :corners_alone) fails NotSimple {
     contacts: [
       Contact { leg: 0, other: 2, are_neighbors: false },
       Contact { leg: 2, other: 0, are_neighbors: false },
@@ -108,8 +110,8 @@ fn with_short_leg(length: lengths.Length) -> List<Point> {
 }
 
 test "a leg has to be over two billionths long, even in a straight run" {
-  expect Parcel(with_short_leg(0.000_000_003), []) succeeds
-  expect find_contacts(with_short_leg(0.000_000_002), []) == [
+  expect Parcel(with_short_leg(0.000_000_003), :corners_alone) succeeds
+  expect find_contacts(with_short_leg(0.000_000_002), :corners_alone) == [
     Contact { leg: 0, other: 1, are_neighbors: true },
     Contact { leg: 1, other: 0, are_neighbors: true },
     Contact { leg: 2, other: 0, are_neighbors: false },

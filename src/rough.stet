@@ -9,10 +9,10 @@ import ./unrounded
 pub type Boundary = simple(Parcel) | not_simple(List<Contact>)
 
 pub fn boundary(traverse: Traverse) -> Boundary {
-  claim (result is :simple(_)) == parcel.is_simple(unadjusted_corners(traverse), [])
+  claim (result is :simple(_)) == parcel.is_simple(unadjusted_corners(traverse), :corners_alone)
   claim if result is :simple(found) { found.corners == unadjusted_corners(traverse) }
   claim if result is :not_simple(contacts) {
-    parcel.lists_touches(contacts, unadjusted_corners(traverse), [])
+    parcel.lists_touches(contacts, unadjusted_corners(traverse), :corners_alone)
   }
 
   // A leg that would cross or touch another if no corner were rounded is always named.
@@ -25,8 +25,8 @@ pub fn boundary(traverse: Traverse) -> Boundary {
   corners = unadjusted_corners(traverse)
   proof unrounded.no_rough_touch_is_hidden(traverse, corners)
 
-  // Only the corners are judged, since the last leg doesn't follow its bearing.
-  found = Parcel(corners, []) catch e { return :not_simple(e.contacts) }
+  // The bearings don't count, since the last leg doesn't follow its own.
+  found = Parcel(corners, :corners_alone) catch e { return :not_simple(e.contacts) }
 
   :simple(found)
 }
