@@ -26,7 +26,7 @@ pub fn adjust(traverse: Traverse, limits: Limits, start: Start) -> Outcome {
 
   // A leg that would cross or touch another if no corner were rounded is always named.
   claim every index in 0..traverse.steps.size {
-    if unrounded.offends(traverse, start, index) {
+    if unrounded.intersects_any(unrounded.adjusted_corners(traverse, start), index) {
       result is :over_limits
         or (result is :not_simple(contacts) and contacts.any(contact => contact.leg == index))
     }
@@ -44,7 +44,7 @@ pub fn adjust(traverse: Traverse, limits: Limits, start: Start) -> Outcome {
   if not closure.meets_share(traverse, limits.max_share) { return :over_limits }
 
   corners = compass.adjusted_corners(traverse, start)
-  proof unrounded.no_touch_is_hidden(traverse, start, corners)
+  proof unrounded.no_adjusted_touch_is_hidden(traverse, start, corners)
   found = Parcel(corners, :corners_and_bearings(traverse.bearings())) catch e {
     return :not_simple(e.contacts)
   }

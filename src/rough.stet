@@ -17,7 +17,7 @@ pub fn boundary(traverse: Traverse) -> Boundary {
 
   // A leg that would cross or touch another if no corner were rounded is always named.
   claim every index in 0..traverse.steps.size {
-    if unrounded.rough_leg_offends(traverse, index) {
+    if unrounded.intersects_any(unrounded.rough_corners(traverse), index) {
       result is :not_simple(contacts) and contacts.any(contact => contact.leg == index)
     }
   }
