@@ -285,7 +285,7 @@ def placed(rng, legs, max_gap, one_in):
     return Job(legs, max_gap, one_in, Point(coordinate(), coordinate()), rng.choice(["ft", "m"]))
 
 
-def rough_polygon(rng):
+def surveyed_polygon(rng):
     """Draws a polygon that's measured to a second and a hundredth, with limits near its gap."""
     angles = [rng.uniform(0, math.tau) for _ in range(rng.randint(3, 9))]
     if rng.random() < 0.6:
@@ -406,7 +406,7 @@ def check_many(draw, count, expected_outcomes):
     assert all(outcomes[outcome] >= 20 for outcome in expected_outcomes), outcomes
 
 
-check_many(rough_polygon, 500, (0, 1, 3, "rough area", "no rough area"))
+check_many(surveyed_polygon, 500, (0, 1, 3, "rough area", "no rough area"))
 check_many(lattice_walk, 500, (0, 3))
 check_many(stray_last_leg, 300, ("rough area", "no rough area"))
 check_many(out_and_back, 500, (0, 3, "rough area", "no rough area"))
