@@ -4,6 +4,7 @@ import ./closure { Limits }
 import ./compass { Start }
 import ./deed { Leg }
 import ./parcel { Contact, Parcel }
+import ./rough
 import ./traverse { Traverse }
 import ./unrounded
 
@@ -50,6 +51,18 @@ pub fn adjust(traverse: Traverse, limits: Limits, start: Start) -> Outcome {
   }
 
   :adjusted(found)
+}
+
+// Returns the rough boundary of a deed that's over a limit, if the user asked for a rough area.
+pub fn rough_boundary_for(
+  traverse: Traverse,
+  outcome: Outcome,
+  wants_rough_area: Bool,
+) -> rough.Boundary? {
+  claim (result is not none) == (outcome is :over_limits and wants_rough_area)
+  claim if result is some(boundary) { boundary == rough.boundary(traverse) }
+
+  if outcome is :over_limits and wants_rough_area { rough.boundary(traverse) } else { none }
 }
 
 // Returns whether any call is exactly opposite the next. The first call comes after the last.

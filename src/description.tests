@@ -78,6 +78,6 @@ test "any description is accepted back in just its own unit, with the figures th
   outcome = adjustment.adjust(Traverse(fed_back), limits, start)
   expect outcome is :adjusted(_)
 
-  lines = report.write(fed_back, Traverse(fed_back), limits, outcome, unit).lines()
+  lines = report.write(fed_back, Traverse(fed_back), limits, outcome, none, unit).lines()
   expect description.ends_with("\n# {lines[2]}\n# {lines[3]}\n# {lines[lines.size - 1]}\n")
 }

@@ -64,8 +64,13 @@ fn main() -> u8 {
     result == 1 or result == output_lost
   }
 
+  // A report only gets the rough boundary that was decided for its own traverse and outcome.
+  claim before report.write(_, followed, _, decided, boundary, _) {
+    adjustment.rough_boundary_for(followed, decided, _) returned boundary
+  }
+
   // Whatever is printed is in the unit that the deed was read in.
-  claim before report.write(read, _, _, _, unit, _) { read_deed(_, unit) returned read }
+  claim before report.write(read, _, _, _, _, unit) { read_deed(_, unit) returned read }
   claim before description.describe(read, _, _, _, unit) { read_deed(_, unit) returned read }
 
   options = cli.read<Options>("traverse") catch e { return cli.report(e) }
@@ -87,7 +92,8 @@ fn main() -> u8 {
     return 0
   }
 
-  text = report.write(legs, measured, limits, outcome, options.unit, options.rough_area)
+  rough_boundary = adjustment.rough_boundary_for(measured, outcome, options.rough_area)
+  text = report.write(legs, measured, limits, outcome, rough_boundary, options.unit)
   io.with_stdout(add => add(text)) catch e {
     return report_error(output_lost, "the report is incomplete: {e}")
   }

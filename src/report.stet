@@ -16,23 +16,28 @@ pub fn write(
   traverse: Traverse,
   limits: Limits,
   outcome: Outcome,
+  rough_boundary: rough.Boundary?,
   unit: Unit,
-  wants_rough_area: Bool = false,
 ) -> Text {
   claim if outcome is not :adjusted(_) { area never called }
   claim if outcome is not :adjusted(_) { corners never called }
 
-  // The only other area is the rough one, for a deed that's over a limit, and only if it's wanted.
+  // The only other area is the rough one, for a deed that's over a limit.
   claim before area_figures(measured, _) {
     outcome == :adjusted(measured)
-      or (outcome is :over_limits
-        and wants_rough_area
-        and rough.boundary(traverse) == :simple(measured))
+      or (outcome is :over_limits and rough_boundary == :simple(measured))
   }
 
   verdict = match outcome {
-    :over_limits if wants_rough_area => with_rough_area(legs, traverse, limits, unit)
-    :over_limits => over_limits(traverse, limits, unit)
+    :over_limits => {
+      missed = missed_limits(traverse, limits, unit)
+      match rough_boundary {
+        none => over_limits(missed)
+        some(:simple(found)) => over_limits_with_rough_area(missed, legs, found, unit)
+        some(:not_simple(contacts)) =>
+          "{over_limits(missed)}\n{no_rough_area(legs, contacts, unit)}"
+      }
+    }
     :not_simple(contacts) => not_simple(legs, contacts, unit)
     :adjusted(found) =>
       "Adjusted by the compass rule.\n\n{corners(legs, found)}\n{area(found, unit)}"
@@ -68,13 +73,9 @@ fn closure_rows(traverse: Traverse, unit: Unit) -> List<List<Text>> {
   [["Misclosure", "{fine_text(gap.length)} {unit.name} ({direction})"], ["Precision", precision]]
 }
 
-fn over_limits(
-  traverse: Traverse,
-  limits: Limits,
-  unit: Unit,
-  withheld: Str = "corners or area",
-) -> Text {
-  var text = "Not adjusted: the misclosure is too large, so there are no {withheld}.\n"
+// Returns a line for each limit that the gap is over.
+fn missed_limits(traverse: Traverse, limits: Limits, unit: Unit) -> Text {
+  var text = ""
   if not closure.meets_distance(traverse, limits.max_gap) {
     gap = closure.rounded_up_gap(traverse)
     text.add(
@@ -89,39 +90,40 @@ fn over_limits(
   text
 }
 
-fn with_rough_area(legs: [Leg], traverse: Traverse, limits: Limits, unit: Unit) -> Text {
-  closing = "with leg {legs.size} run to the start"
-  match rough.boundary(traverse) {
-    :simple(found) => {
-      refusal = over_limits(traverse, limits, unit, withheld: "corners")
-      "{refusal}\nRough area  {area_figures(found, unit)}, unadjusted, {closing}\n"
-    }
-    :not_simple(contacts) => {
-      var text = over_limits(traverse, limits, unit)
-      text.add("\nNo rough area: {closing}, the unadjusted boundary would cross or touch itself.\n")
-      for contact in contacts {
-        is_last = contact.leg == legs.size - 1
-        call = if is_last { "run to the start" } else { call_text(legs[contact.leg], unit) }
-        text.add(contact_line(contact, call))
-      }
+const too_large = "Not adjusted: the misclosure is too large"
 
-      text
-    }
-  }
+fn over_limits(missed: Str) -> Text { "{too_large}, so there are no corners or area.\n{missed}" }
+
+fn over_limits_with_rough_area(missed: Str, legs: [Leg], found: Parcel, unit: Unit) -> Text {
+  "{too_large}, so there are no corners.\n{missed}\n"
+    + "Rough area  {area_figures(found, unit)}, unadjusted, {rough_closing(legs)}\n"
 }
 
+fn no_rough_area(legs: [Leg], contacts: [Contact], unit: Unit) -> Text {
+  lines = contact_lines(contacts, index => {
+    if index == legs.size - 1 { "run to the start" } else { call_text(legs[index], unit) }
+  })
+
+  "No rough area: {rough_closing(legs)}, the unadjusted boundary would cross or touch itself.\n"
+    + lines
+}
+
+fn rough_closing(legs: [Leg]) -> Text { "with leg {legs.size} run to the start" }
+
 fn not_simple(legs: [Leg], contacts: [Contact], unit: Unit) -> Text {
-  var text = "Adjustment rejected: the boundary would cross or touch itself, so there are no corners or area.\n"
+  "Adjustment rejected: the boundary would cross or touch itself, so there are no corners or area.\n"
+    + contact_lines(contacts, index => call_text(legs[index], unit))
+}
+
+// `call_of` words the call of the leg at that index.
+fn contact_lines(contacts: [Contact], call_of: fn(Size) -> Text) -> Text {
+  var text = ""
   for contact in contacts {
-    text.add(contact_line(contact, call_text(legs[contact.leg], unit)))
+    verb = if contact.are_neighbors { "overlaps" } else { "crosses or touches" }
+    text.add("  Leg {contact.leg + 1} ({call_of(contact.leg)}) {verb} leg {contact.other + 1}.\n")
   }
 
   text
-}
-
-fn contact_line(contact: Contact, call: Str) -> Text {
-  verb = if contact.are_neighbors { "overlaps" } else { "crosses or touches" }
-  "  Leg {contact.leg + 1} ({call}) {verb} leg {contact.other + 1}.\n"
 }
 
 fn call_text(leg: Leg, unit: Unit) -> Text {

@@ -6,7 +6,7 @@ import ./helpers { traverse_of }
 
 fn report_for(legs: [Leg], limits: Limits, start: Start, unit: Unit) -> Text {
   measured = Traverse(legs)
-  write(legs, measured, limits, adjustment.adjust(measured, limits, start), unit)
+  write(legs, measured, limits, adjustment.adjust(measured, limits, start), none, unit)
 }
 
 const widest_limits = Limits { max_gap: lengths.longest, max_share: Share { one_in: 1 } }
@@ -46,7 +46,7 @@ test "a misclosure's north part on a half is rounded away from zero, when slanti
 
 test "a gap that's only just over its limit isn't shown as equal to it" {
   lot = traverse_of("N 0 0 0.000000001 E 100; E 100; S 99.707; W 100")
-  expect over_limits(lot, Limits { ..widest_limits, max_gap: 0.293 }, :ft)
+  expect missed_limits(lot, Limits { ..widest_limits, max_gap: 0.293 }, :ft)
     .ends_with("The gap of 0.293000001 ft is over the limit of 0.293 ft.\n")
 }
 
