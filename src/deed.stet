@@ -133,67 +133,80 @@ table due_bearing(text: Str) -> Bearing? {
   else           => none
 }
 
+// A bearing's parts as they're written, before any is checked. A part that isn't there is none.
+data WrittenBearing {
+  meridian: Meridian?,
+  degrees: Text?,
+  minutes: Text?,
+  seconds: Text?,
+  side: Side?,
+}
+
+// Every rule for a bearing is here. If it breaks several, the first is the one that's named.
 fn read_bearing(text: Str) -> Bearing {
   if due_bearing(text) is some(due) { return due }
 
-  var scanner = scan.new(text)
-  meridian: Meridian = if eat_any(edit scanner, ["NORTH", "N"]) {
-    :north
-  } else if eat_any(edit scanner, ["SOUTH", "S"]) {
-    :south
-  } else {
-    fail Mistake.bad_bearing
-  }
+  written = split_bearing(text)
+  meridian = written.meridian else fail Mistake.bad_bearing
+  degrees_text = written.degrees else fail Mistake.bad_bearing
+  minutes_text: Str = written.minutes else "0"
+  seconds_text: Str = written.seconds else "0"
 
-  degrees = eat_number(edit scanner, degree_marks)
-  minutes = eat_number(edit scanner, minute_marks)
-  seconds = eat_number(edit scanner, second_marks)
-  angle = read_angle(degrees, minutes, seconds)
-  side: Side = match scanner.rest {
-    "E" | "EAST" => :east
-    "W" | "WEST" => :west
-    else => fail Mistake.bad_bearing
-  }
+  // Many calculators write 45°30' as 45.30, so there's no safe way to read a fraction here.
+  if has_fraction(degrees_text) or has_fraction(minutes_text) { fail Mistake.fraction }
 
-  // 0030 may be 0°30' run together. This comes last, so that any other mistake is named first.
-  (whole_seconds, _) = seconds.cut('.')
-  if degrees.size > 2 or minutes.size > 2 or whole_seconds.size > 2 { fail Mistake.too_many_digits }
+  // Any other point is more likely to be from `N.`.
+  if degrees_text.has('.') or minutes_text.has('.') { fail Mistake.bad_bearing }
+
+  // Only digits are left, so these two fail only if the number is huge.
+  degrees = degrees_text.to_int() else fail Mistake.over_ninety
+  minutes = minutes_text.to_int() else fail Mistake.over_sixty
+
+  seconds = Seconds.read(seconds_text) else fail Mistake.bad_seconds
+  if minutes >= 60 or seconds >= 60 { fail Mistake.over_sixty }
+  if degrees > 90 { fail Mistake.over_ninety }
+  angle = Angle.of(Seconds(degrees * 3600 + minutes * 60) + seconds) else fail Mistake.over_ninety
+  side = written.side else fail Mistake.bad_bearing
+
+  // 0030 may be 0°30' run together.
+  (whole_seconds_text, _) = seconds_text.cut('.')
+  if degrees_text.size > 2 or minutes_text.size > 2 or whole_seconds_text.size > 2 {
+    fail Mistake.too_many_digits
+  }
 
   Bearing { meridian, angle, side }
 }
 
-fn read_angle(degrees_text: Str, minutes_text: Str, seconds_text: Str) -> Angle {
-  if degrees_text.is_empty() { fail Mistake.bad_bearing }
+// Returns whether a point follows a digit. `number` has only digits and points, so without its
+// leading points it begins with a digit, and any point that's left comes after that.
+fn has_fraction(number: Str) -> Bool { number.trim_start_chars(".").has('.') }
 
-  // Many calculators write 45°30' as 45.30, so there's no safe way to read a fraction here.
-  if has_fraction(degrees_text) or has_fraction(minutes_text) { fail Mistake.fraction }
-  if degrees_text.has('.') or minutes_text.has('.') { fail Mistake.bad_bearing }
-
-  degrees = degrees_text.to_int() else fail Mistake.over_ninety
-  minutes = if minutes_text.is_empty() {
-    0
-  } else {
-    minutes_text.to_int() else fail Mistake.over_sixty
-  }
-
-  seconds: Seconds = if seconds_text.is_empty() {
-    0
-  } else {
-    Seconds.read(seconds_text) else fail Mistake.bad_seconds
-  }
-
-  if minutes >= 60 or seconds >= 60 { fail Mistake.over_sixty }
-  if degrees > 90 { fail Mistake.over_ninety }
-  Angle.of(Seconds(degrees * 3600 + minutes * 60) + seconds) else fail Mistake.over_ninety
+fn split_bearing(text: Str) -> WrittenBearing {
+  var scanner = scan.new(text)
+  meridian = eat_meridian(edit scanner)
+  degrees = eat_number(edit scanner, degree_marks)
+  minutes = eat_number(edit scanner, minute_marks)
+  seconds = eat_number(edit scanner, second_marks)
+  WrittenBearing { meridian, degrees, minutes, seconds, side: side_named(scanner.rest) }
 }
 
-// Returns whether a point follows a digit. One that doesn't is more likely to be from `N.`.
-fn has_fraction(number: Str) -> Bool { number[number.skip(0, ".")..].has('.') }
+fn eat_meridian(edit scanner: scan.Scanner) -> Meridian? {
+  if eat_any(edit scanner, ["NORTH", "N"]) { return :north }
+  if eat_any(edit scanner, ["SOUTH", "S"]) { return :south }
+  none
+}
+
+table side_named(text: Str) -> Side? {
+  "E" or "EAST" => :east
+  "W" or "WEST" => :west
+  else          => none
+}
 
 // Consumes a number if there is one, along with its mark and the spaces around them.
-fn eat_number(edit scanner: scan.Scanner, marks: [Text]) -> Text {
+fn eat_number(edit scanner: scan.Scanner, marks: [Text]) -> Text? {
   number: Text = scanner.eat_word(digits_and_point)
-  if not number.is_empty() { _ = eat_any(edit scanner, marks) }
+  if number.is_empty() { return none }
+  _ = eat_any(edit scanner, marks)
   _ = scanner.skip_to_token()
   number
 }
