@@ -8,18 +8,32 @@ import ./units { Unit }
 // `comment` is the rest of the leg's line from its first `#`, or is empty if there's none.
 pub data Leg { bearing: Bearing, distance: Distance, comment: Text = "" }
 
-pub table Mistake | message: Str {
-  not_utf8        | "the deed isn't UTF-8 text"
-  stray_break     | "there's an unusual line break here, so save the deed with LF or CR LF line endings"
-  bad_bearing     | "expected a bearing and a distance, such as N 45 30 15 E 120.50"
-  fraction        | "degrees and minutes have to be whole, so write 45.5 degrees as 45 30"
-  over_sixty      | "minutes and seconds have to be less than 60"
-  over_ninety     | "a bearing can't be more than 90 degrees"
-  bad_seconds     | "seconds have to be a number with at most 9 decimal places"
-  too_many_digits | "degrees, minutes and whole seconds each have at most two digits"
-  bad_distance    | "the line has to end with a distance above 0 and up to 1000000000, with at most 9 decimal places"
-  in_feet         | "this description is in ft, so it needs --unit ft"
-  in_meters       | "this description is in m, so it needs --unit m"
+pub type Mistake =
+  | not_utf8
+  | stray_break
+  | bad_bearing
+  | fraction
+  | over_sixty
+  | over_ninety
+  | bad_seconds
+  | too_many_digits
+  | bad_distance
+  | other_unit(Unit)  // the unit that a heading names
+
+pub fn Mistake.message(self) -> Text {
+  match self {
+    :not_utf8 => "the deed isn't UTF-8 text"
+    :stray_break =>
+      "there's an unusual line break here, so save the deed with LF or CR LF line endings"
+    :bad_bearing => "expected a bearing and a distance, such as N 45 30 15 E 120.50"
+    :fraction => "degrees and minutes have to be whole, so write 45.5 degrees as 45 30"
+    :over_sixty => "minutes and seconds have to be less than 60"
+    :over_ninety => "a bearing can't be more than 90 degrees"
+    :bad_seconds => "seconds have to be a number with at most 9 decimal places"
+    :too_many_digits => "degrees, minutes and whole seconds each have at most two digits"
+    :bad_distance => "the line has to end with a distance above 0 and up to 1000000000, with at most 9 decimal places"
+    :other_unit(unit) => "this description is in {unit.name}, so it needs --unit {unit.name}"
+  }
 }
 
 pub data BadLine { number: Int, mistake: Mistake }
@@ -98,18 +112,18 @@ fn read_line(bytes: [u8], unit: Unit) -> Leg? {
 
   line = bytes.utf8() else fail Mistake.not_utf8
   if unusual_breaks.any(mark => unicode.trim(line).contains(mark)) { fail Mistake.stray_break }
-  for other in Unit.all {
-    if other != unit and line.starts_with(other.heading) { fail written_in(other) }
-  }
+  check_heading(line, unit)
 
   (before_comment, _) = line.cut('#')
   if before_comment.is_blank() { return none }
   Leg { ..read_leg(before_comment), comment: unicode.trim(line[before_comment.size..]) }
 }
 
-table written_in(unit: Unit) -> Mistake {
-  :ft => :in_feet
-  :m  => :in_meters
+// Fails if the line is the heading of a description in another unit.
+fn check_heading(line: Str, unit: Unit) {
+  for other in Unit.all {
+    if other != unit and line.starts_with(other.heading) { fail Mistake.other_unit(other) }
+  }
 }
 
 fn read_leg(line: Str) -> Leg {

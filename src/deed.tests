@@ -92,8 +92,8 @@ test "a heading is refused in the other unit on any line, and skipped in its own
   after: List<Line>,
   layout: Layout,
 ) {
-  (own, other, mistake) =
-    each((Unit.ft, Unit.m, Mistake.in_feet), (Unit.m, Unit.ft, Mistake.in_meters))
+  (own, other) = each((Unit.ft, Unit.m), (Unit.m, Unit.ft))
+  mistake = Mistake.other_unit(own)
   heading = "# Adjusted by the compass rule, in {own.name},{each("", " from the old oak")}"
   text = laid_out(before.map(text_of) + [heading] + after.map(text_of), layout)
   expect read_legs(text, own) succeeds
@@ -260,7 +260,7 @@ test "zeros in front of a part change nothing, except that over two digits are n
       padded = read_as_second_line("{form.replace("_", digits)} 00100")
       if digits.size > 2 { expect padded is :refused(BadLine { number: 2, .. }) }
       if digits.size > 2 and plain is :leg(_) {
-        expect padded is :refused(bad) and bad.mistake.message.contains("at most two digits")
+        expect padded is :refused(bad) and bad.mistake.message().contains("at most two digits")
       } else {
         expect padded == plain
       }

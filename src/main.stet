@@ -43,7 +43,7 @@ type BadInput { message: Text }
 fn read_deed(file: cli.FileOrDash?, unit: Unit) -> List<deed.Leg> {
   bytes = io.reader_or_stdin(file?.path()).read_all() catch e { fail BadInput { message: "{e}" } }
   deed.read_legs(bytes, unit) catch line {
-    fail BadInput { message: "line {line.number}: {line.mistake.message}" }
+    fail BadInput { message: "line {line.number}: {line.mistake.message()}" }
   }
 }
 

@@ -106,6 +106,6 @@ test "a last leg that can't be read is refused, though a rough area wouldn't use
   written = "N 100\nE 100\nS 101\nto the beginning\n"
   with_tool(() => {
     expect run_command("{usual_limits} --rough-area", input: written)
-      == input_error("line 4: {deed.Mistake.bad_distance.message}")
+      == input_error("line 4: {deed.Mistake.bad_distance.message()}")
   })
 }
