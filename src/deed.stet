@@ -150,9 +150,9 @@ table due_bearing(text: Str) -> Bearing? {
 // A bearing's parts as they're written, before any is checked. A part that isn't there is none.
 data WrittenBearing {
   meridian: Meridian?,
-  degrees: Text?,
-  minutes: Text?,
-  seconds: Text?,
+  degrees: Str?,
+  minutes: Str?,
+  seconds: Str?,
   side: Side?,
 }
 
@@ -163,8 +163,8 @@ fn read_bearing(text: Str) -> Bearing {
   written = split_bearing(text)
   meridian = written.meridian else fail Mistake.bad_bearing
   degrees_text = written.degrees else fail Mistake.bad_bearing
-  minutes_text: Str = written.minutes else "0"
-  seconds_text: Str = written.seconds else "0"
+  minutes_text = written.minutes else "0"
+  seconds_text = written.seconds else "0"
 
   // Many calculators write 45°30' as 45.30, so there's no safe way to read a fraction here.
   if has_fraction(degrees_text) or has_fraction(minutes_text) { fail Mistake.fraction }
@@ -217,8 +217,8 @@ table side_named(text: Str) -> Side? {
 }
 
 // Consumes a number if there is one, along with its mark and the spaces around them.
-fn eat_number(edit scanner: scan.Scanner, marks: [Text]) -> Text? {
-  number: Text = scanner.eat_word(digits_and_point)
+fn eat_number(edit scanner: scan.Scanner, marks: [Text]) -> Str? {
+  number = scanner.eat_word(digits_and_point)
   if number.is_empty() { return none }
   _ = eat_any(edit scanner, marks)
   _ = scanner.skip_to_token()
