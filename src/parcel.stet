@@ -169,6 +169,11 @@ fn first_contact(corners: [Point], judged_by: JudgedBy, index: Size) -> Contact?
   count = corners.size - 1
   before = if index == 0 { count - 1 } else { index - 1 }
   after = if index == count - 1 { 0 } else { index + 1 }
+
+  // The loop runs for every pair of legs, and is faster with these outside it.
+  retraces_before = run_opposite(judged_by, index, before)
+  retraces_after = run_opposite(judged_by, index, after)
+
   leg = Segment { from: corners[index], to: corners[index + 1] }
   for other in 0..count {
     invariant every done in 0..other { not touch(corners, judged_by, index, done) }
@@ -176,9 +181,9 @@ fn first_contact(corners: [Point], judged_by: JudgedBy, index: Size) -> Contact?
     if other == index { continue }
     other_leg = Segment { from: corners[other], to: corners[other + 1] }
     is_clear = if other == after {
-      geometry.share_only_corner(leg, other_leg) and not run_opposite(judged_by, index, other)
+      geometry.share_only_corner(leg, other_leg) and not retraces_after
     } else if other == before {
-      geometry.share_only_corner(other_leg, leg) and not run_opposite(judged_by, index, other)
+      geometry.share_only_corner(other_leg, leg) and not retraces_before
     } else {
       geometry.are_apart(leg, other_leg)
     }
