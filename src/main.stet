@@ -64,9 +64,11 @@ fn main() -> u8 {
     result == 1 or result == output_lost
   }
 
-  // A report only gets the rough boundary that was decided for its own traverse and outcome.
-  claim before report.write(_, followed, _, decided, boundary, _) {
-    adjustment.rough_boundary_for(followed, decided, _) returned boundary
+  // A report only gets the outcome and the rough boundary that were decided for its own legs.
+  claim before report.write(read, followed, used_limits, decided, boundary, _) {
+    (Traverse(read) returns own and own == followed)
+      and adjustment.adjust(followed, used_limits, _) returned decided
+      and adjustment.rough_boundary_for(followed, decided, _) returned boundary
   }
 
   // Whatever is printed is in the unit that the deed was read in.
