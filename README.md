@@ -1,14 +1,17 @@
 # traverse
 
-Turns a deed's bearings and distances into parcel corners and area. It reports the misclosure, and
-adjusts it by the compass rule only if the gap meets both of your limits and the adjusted boundary
-never crosses or touches itself. It can also write the adjusted boundary as a new description, and
-give a rough area for a deed that's over your limits.
+This command turns a deed's bearings and distances into the parcel's corners and area. It's for land
+surveyors. Each straight side of the boundary is a *leg*, and the bearing and distance that the deed
+gives for it are its *call*.
+
+Old measurements seldom lead exactly back to the start. The gap between the last point and the first
+is the *misclosure*. The program reports it, and closes it by the *compass rule*, which spreads the
+correction over the legs in proportion to their lengths. It only does so if the gap meets both of
+your limits, and the adjusted boundary is *simple*, which means that it never crosses or touches itself.
 
 ## Running it
-`stet build` writes the program to tmp/main.
-
 ```sh
+stet build
 cat > tmp/lot.txt <<'END'
 # Lot 7
 N 12°30'00" E  310.25   # to an iron pin
@@ -37,11 +40,12 @@ Start                                   5000.0000    2000.0000
 Area  64276.5396 sq ft (1.4756 acres)
 ```
 
-Both limits are required. The start is at 0, 0 unless you give `--north` and `--east`. Distances
-are in feet, or in meters with `--unit m`. With no file, the deed is read from standard input.
+Both limits are required. `--max-gap` is the largest gap that you allow as a distance, and
+`--max-share` is the largest as a share of the perimeter. The report's *precision* is the strictest
+such share that the deed meets.
 
-Neighboring legs whose deed bearings are exactly opposite always overlap, however the adjustment
-moves them. The last and first legs are neighbors, so leave out a tie to the starting point.
+The start is at 0, 0 unless you give `--north` and `--east`. Distances are in feet, or in meters with
+`--unit m`. With no file, or with `-`, the deed is read from standard input.
 
 | Exit code | Meaning |
 |-|-|
@@ -51,6 +55,22 @@ moves them. The last and first legs are neighbors, so leave out a tie to the sta
 | 3 | The adjusted boundary would cross or touch itself. The offending legs are named. |
 | 4 | The report or the description couldn't be written. |
 | 5 | With `--describe`, no rounded calls meet the limits and stay simple. Nothing is printed but that error. |
+
+## Writing a deed
+Each line has a bearing, a space and a distance, and `#` starts a comment. A bearing is N or S, an
+angle of up to 90 degrees, and E or W. Minutes and seconds are optional, and only seconds can have
+a fraction. Degrees, minutes and whole seconds each have at most two digits, so write 0°30' as
+`0 30`, and not `0030`. A due bearing can be just `N`, `East` and so on. Save the deed as UTF-8,
+with LF or CR LF line endings.
+
+Neighboring legs with exactly opposite bearings count as overlapping. The last and first legs are
+neighbors, so leave out any tie line that runs to the starting point and back.
+
+A deed needs at least 3 legs. Numbers can have 9 decimal places, and the perimeter and the start's
+coordinates can be up to a billion. Every pair of legs is compared, so 10,000 legs take under a
+second, and 100,000 about half a minute. `--describe` compares them again for each rounding that it
+tries, so it takes up to six times as long. A deed that's over your limits only has its legs
+compared with `--rough-area`.
 
 ## Getting a new description
 Add `--describe`, and an accepted deed gets its adjusted bearings and distances in place of the
@@ -75,6 +95,7 @@ figures for these calls, and not for the old ones.
 
 Keep the heading with the calls. If you feed them back in another unit, whether you gave it or it's
 the default, the heading is refused as a bad line, and you're told which `--unit` would match.
+**An indented heading's unit isn't checked,** so paste a description with no indent.
 
 ## Getting a rough area
 Add `--rough-area`, and the report of a deed that's over either limit ends with an unadjusted area.
@@ -103,95 +124,35 @@ No rough area: with leg 4 run to the start, the unadjusted boundary would cross 
   Leg 4 (run to the start) crosses or touches leg 2.
 ```
 
-## Writing a deed
-Each line has a bearing, a space and a distance, and `#` starts a comment. A bearing is N or S, an
-angle of up to 90 degrees, and E or W. Minutes and seconds are optional, and only seconds can have
-a fraction. Degrees, minutes and whole seconds each have at most two digits, so write 0°30' as
-`0 30`, and not `0030`. A due bearing can be just `N`, `East` and so on. Save the deed as UTF-8,
-with LF or CR LF line endings.
+## What's proved
+`stet prove` proves these for every run that finishes. They rely on the jobs in the next section.
 
-A deed needs at least 3 legs. Numbers can have 9 decimal places, and the perimeter and the start's
-coordinates can be up to a billion. Every pair of legs is compared, so 10,000 legs take under a
-second, and 100,000 about half a minute. `--describe` compares them again for each rounding that it
-tries, so it takes up to six times as long. A deed that's over your limits only has its legs
-compared with `--rough-area`.
+- **Reading.** Each line that isn't blank or a comment gives one leg, in order, or else the deed is
+  refused by its first bad line. A deed with an unindented heading for the other unit is never read.
+- **Limits.** A deed is refused for its gap exactly when that gap, unrounded, misses either limit,
+  allowing 10^-25 for each leg. It then gets no corners or description, and never exits with 0.
+- **Corners.** The adjusted boundary starts and ends exactly on the starting point, and each corner
+  is where the compass rule puts it, to a billionth.
+- **Touches.** A deed within its limits is accepted exactly when no two legs touch, as
+  [NOTES.md](NOTES.md#when-legs-touch) defines that. Otherwise just the legs that touch are listed.
+  Keeping corners to a billionth never hides a touch.
+- **Area.** It comes from the shoelace formula over the corners of a simple boundary. A rough area
+  is only given for a deed that's over a limit, from the corners that its own calls lead to.
+- **Descriptions.** Only an accepted deed gets one. It has a call for each leg, in order, with that
+  leg's comment, quadrant and rounded distance. It uses the first of five roundings that would be
+  accepted as a deed, and is only withheld if none would be.
 
-## What's proved and what's tested
-The proofs are about what the program works out and decides. Two jobs are only tested, and the rules
-below rely on them. One is turning each bearing and distance into a northing and an easting. The
-other is printing the answers, which includes working out the figures on the Misclosure line.
+## What's only tested
+`stet test --scripts` runs the tests. Among them, test/reference.py compares every printed digit
+with a separate 80-digit calculation, on 2,800 drawn deeds. These jobs have no proof:
 
-Proved, of reading the deed:
-- If a deed is read, each line that isn't blank or a comment has given exactly one leg, in order.
-  If any line can't be read, the deed is refused by the number of the first such line. Which lines
-  can be read, and the bearing, distance and comment that they give, is only tested.
-- A deed isn't read if any line is a description's heading for the other unit, and the unit that it's
-  read in is the one that the report or description gets. That a description begins with the heading
-  for its own unit is only tested.
+- Reading the options and passing them on, and reading what one line of a deed says.
+- Turning a call into a northing and an easting, to within the 10^-25 that's allowed.
+- Working out the Misclosure line, and turning the shoelace sum into square feet, acres and so on.
+- Working out a description's angles, and how many places each rounding keeps.
+- Wording and rounding all that's printed, including a description's heading and last three lines.
+- Choosing the exit code, apart from what's said above.
 
-Proved, of the adjustment:
-- The perimeter and the gap are the sums over all the legs.
-- A deed is refused for its gap exactly when that gap, unrounded, misses either limit. The
-  comparison allows 10^-25 for each leg, so that a gap exactly on a limit meets it.
-- The precision is the strictest share limit that the deed meets. A gap that's reported as over the
-  distance limit is rounded up to the smallest limit that it would meet.
-- The adjusted boundary starts and ends exactly on the starting point.
-- Each corner, and each leg's correction, is what the compass rule gives, to about a billionth.
-- A deed within its limits is accepted exactly when no two of its adjusted legs touch. With the
-  corners kept to a billionth, legs touch if they come within two billionths, both north-south and
-  east-west. Neighboring legs touch if the far end of either comes that near the other. The printed
-  corners have only four places, so legs that pass within 0.0001 can look as if they touch there.
-  Neighbors also touch if their deed bearings are exactly opposite, so such a deed is never accepted.
-- A rejection lists every leg that touches another and no other leg, once each and in order. Beside
-  each is the first leg that it touches, and whether the two are neighbors.
-- Keeping corners to a billionth never hides a touch. If a deed is within its limits, any leg that
-  would cross or touch another with nothing rounded is listed. Neighbors may meet at their corner.
-- The area comes from the shoelace formula over the adjusted corners, and the report only gives that
-  area for an accepted boundary. Turning that sum into square feet, acres and so on is only tested.
-
-Proved, of a description:
-- One is only made for a deed that has been accepted, from that deed's adjusted corners, and is
-  judged by the same limits and start.
-- Its calls are accepted as a deed. That the text says just those calls is checked at run time.
-  That the three lines under them give those calls' misclosure, precision and area is only tested.
-- No call is exactly opposite the next, and the last isn't opposite the first.
-- It has one call for each leg, in order, with that leg's comment. Each distance is the distance
-  between the leg's corners, rounded with halves up. Each bearing has the right letters. That its
-  angle is right, to the nearest second or finer, is only tested.
-- It uses the first of five roundings that would be accepted, and is only withheld if none would be.
-  How many places each rounding keeps, in the distances and in the seconds, is only tested.
-
-Proved, of a rough area:
-- Each corner is where the calls before it lead, to the nearest billionth and with no correction,
-  and the last leg ends on the start. The start's coordinates and the limits play no part in them.
-- That boundary counts as simple exactly when no two of its legs touch, going by its corners and not
-  the deed's bearings. Its offending legs are listed as an adjusted boundary's are, and keeping
-  corners to a billionth never hides a touch.
-- A rough area is only given if that boundary is simple, the deed is over a limit and you asked. It
-  comes from the same shoelace formula. That you always get one in that case is only tested.
-- A deed that's over a limit gets no table of corners and no description. It exits with 1, or with 4
-  if its report can't be written. The 141 for a closed pipe is only tested.
-
-Only tested:
-- What one line says, including that an unusual line break is refused. Drawn legs are read back in
-  four notations, and 75,000 ways to write an angle are compared with a model. The limit of two
-  digits is tried on each part of a bearing, with every number up to 130 and up to 30 digits.
-- That a leg's northing and easting are within the 10^-25 that's allowed. They're within a tenth of
-  that of an independent 48-place value, for drawn legs and for the longest leg at 2,000 bearings.
-- Reading the options, passing them on, printing the report and rounding its figures, and the other
-  exit codes. test/reference.py compares every digit of the report with a separate calculation to 80
-  digits, on 2,800 drawn deeds with varied limits, starts and units. Those include exact touches,
-  and opposite calls, gaps on a limit and figures on a half, or just to either side.
-- A description's angles and wording, and that its last three lines match the report's. The
-  reference compares every digit of what `--describe` gives those same deeds, which include some for
-  each count of extra places and some that get no description. The longest legs are also tried two
-  billionths to either side of a half.
-- What `--rough-area` prints, and that it changes nothing for other deeds. The reference compares
-  every digit on those same deeds, which include rough boundaries that touch themselves exactly.
-
-Checked at run time:
-- That the arithmetic never overflows, and each corner stays in range. The proofs are about runs
-  that finish, and a failed check would stop the program with exit code 101. The tests try the
-  longest perimeter and the largest gap, from the farthest start.
-- That each square root behind the gap, the precision and a call's distance is right.
-- That a description reads back as exactly the calls that were judged, before it's printed.
+Three things are checked on every run, and a failed check stops the program with exit code 101: that
+the arithmetic stays in range, that each square root is right, and that a description's text reads
+back as exactly the calls that were judged.
