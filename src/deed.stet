@@ -66,7 +66,8 @@ pub spec fn are_read_from(legs: [Leg], lines: [List<u8>], unit: Unit) -> Bool {
 }
 
 // Returns whether a line is the heading of a description in the other unit. The words are from
-// NOTES.md, and are written out so that a change to the heading can't change what's claimed.
+// "Reading a deed" in NOTES.md, and are written out so that a change to the heading can't change
+// what's claimed.
 pub spec fn names_other_unit(line: [u8], unit: Unit) -> Bool {
   match unit {
     :ft => line.starts_with("# Adjusted by the compass rule, in m,")

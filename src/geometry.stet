@@ -35,8 +35,9 @@ pub spec fn are_within(a: Segment, b: Segment, spots: Spots, distance: Int) -> B
     and -reach <= east <= reach
 }
 
-// Returns whether the two cross, touch or come within two billionths. The figure is from NOTES.md,
-// and is written out so that a change to `clearance` can't change what's claimed.
+// Returns whether the two cross, touch or come within two billionths. The figure is from
+// "When legs touch" in NOTES.md, and is written out so that a change to `clearance` can't change
+// what's claimed.
 pub spec fn meet(a: Segment, b: Segment) -> Bool {
   any spots: Spots { are_within(a, b, spots, 2) }
 }

@@ -13,7 +13,7 @@ decimal.getcontext().prec = 80
 PI = Decimal("3.1415926535897932384626433832795028841971693993751058209749445923078164062862090")
 NOISE = Decimal("1e-50")  # Figures that are this close are equal.
 BILLIONTH = Decimal("1e-9")
-ALLOWANCE = Decimal("1e-25")  # What NOTES.md takes off the gap for each leg.
+ALLOWANCE = Decimal("1e-25")  # What "The report" in NOTES.md takes off the gap for each leg.
 FULL_TURN = 360 * 3600
 LAND_UNITS = {"ft": ("acres", 43560), "m": ("ha", 10000)}
 
