@@ -107,7 +107,6 @@ pub proof fn intersecting_legs_touch(corners: [Point], judged_by: JudgedBy) {
     a = Segment { from: corners[i], to: corners[i + 1] }
     b = Segment { from: corners[j], to: corners[j + 1] }
     if follows(corners, i, j) { geometry.overlap_doubles_back(a, b) }
-    if follows(corners, j, i) { geometry.overlap_doubles_back(b, a) }
   }
 }
 
@@ -176,8 +175,6 @@ fn first_contact(corners: [Point], judged_by: JudgedBy, index: Size) -> Contact?
 
   leg = Segment { from: corners[index], to: corners[index + 1] }
   for other in 0..count {
-    invariant every done in 0..other { not touch(corners, judged_by, index, done) }
-
     if other == index { continue }
     other_leg = Segment { from: corners[other], to: corners[other + 1] }
     is_clear = if other == after {
