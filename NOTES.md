@@ -30,6 +30,7 @@ None.
 
 ### The report
 - A gap that's exactly on a limit meets it. Sines and cosines can't be exact, so the comparison allows 10^-25 of a unit for each leg.
+- A deed that's over a limit or isn't simple still gets its misclosure, and the reason that it was refused.
 - Figures are printed to four decimal places, with halves rounded away from zero. A misclosure that's within 10^-25 per leg of a half counts as one.
 - Everything is decided, and the area is measured, before that rounding. So a notch that stops 0.00004 short of the far side is accepted, though its printed corners touch.
 - Corners are kept to a billionth, so an area, rough or not, can be off by up to a billionth times the perimeter.

@@ -7,7 +7,8 @@ gives for it are its *call*.
 Old measurements seldom lead exactly back to the start. The gap between the last point and the first
 is the *misclosure*. The program reports it, and closes it by the *compass rule*, which spreads the
 correction over the legs in proportion to their lengths. It only does so if the gap meets both of
-your limits, and the adjusted boundary is *simple*, which means that it never crosses or touches itself.
+your limits, and the adjusted boundary is *simple*, which means that it never crosses or touches
+itself.
 
 ## Running it
 ```sh
@@ -131,6 +132,7 @@ No rough area: with leg 4 run to the start, the unadjusted boundary would cross 
   refused by its first bad line. A deed with an unindented heading for the other unit is never read.
 - **Limits.** A deed is refused for its gap exactly when that gap, unrounded, misses either limit,
   allowing 10^-25 for each leg. It then gets no corners or description, and never exits with 0.
+  The precision is the strictest share limit that the deed meets.
 - **Corners.** The adjusted boundary starts and ends exactly on the starting point, and each corner
   is where the compass rule puts it, to a billionth.
 - **Touches.** A deed within its limits is accepted exactly when no two legs touch, as
